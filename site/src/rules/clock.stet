@@ -1,0 +1,12 @@
+// The diary keeps the time on the wall clock, as a paper one would. So it reads the same wherever
+// it's opened, and every day has 24 hours.
+
+pub const hour = 60
+pub const day = 24 * hour
+pub const week = 7 * day
+
+// This is the start of the year 2200, where the diary's calendar stops.
+pub const end_of_time = 84_006 * day
+
+// A minute on the wall clock, counted from the start of 1970.
+pub type Minute = Int where 0 <= it <= end_of_time

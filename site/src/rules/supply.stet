@@ -1,0 +1,41 @@
+// What can be happening in a house, and how each minute of it is counted.
+
+// Every minute is counted as exactly one of these.
+pub table Supply | label: Str {
+  grid           | "Grid"
+  generator      | "Generator"
+  no_power       | "No power"
+  unknown        | "Unknown"
+}
+
+// What the diary can say about a minute. With `both`, the grid is on but the generator is running
+// too. That burns fuel, so it counts as generator time, but it's no part of a power cut.
+pub table State | supply: Supply | label: Str {
+  grid          | :grid          | "Grid"
+  both          | :generator     | "Generator, with the grid on"
+  generator     | :generator     | "Generator"
+  no_power      | :no_power      | "No power"
+  unknown       | :unknown       | "Unknown"
+}
+
+pub fn State.has_grid(self) -> Bool { self is :grid | :both }
+
+pub fn State.has_generator(self) -> Bool { self is :generator | :both }
+
+// Whether the grid is known to have been off.
+pub fn State.is_cut(self) -> Bool { self is :generator | :no_power }
+
+pub table state_of(has_grid: Bool, has_generator: Bool) -> State {
+  true  | false => :grid
+  true  | true  => :both
+  false | true  => :generator
+  false | false => :no_power
+}
+
+claim every state: State {
+  state.is_cut() == (state != :unknown and not state.has_grid())
+}
+
+claim every state: State { (state.supply == :unknown) == (state == :unknown) }
+claim every state: State { (state.supply == :no_power) == (state == :no_power) }
+claim every state: State { (state.supply == :generator) == state.has_generator() }

@@ -1,0 +1,104 @@
+// A span of time in which every minute has exactly one state.
+import ./clock { Minute }
+import ./supply { State }
+
+// The minutes from `from` up to, but not including, `to`. A rough one was filled in from memory.
+pub data Stretch { from: Minute, to: Minute, state: State, is_rough: Bool = false } where from < to
+
+pub fn Stretch.length(self) -> Size { @to - @from }
+
+pub type Timeline {
+  pub readonly from: Minute,
+  pub readonly to: Minute,
+  pub readonly stretches: List<Stretch>,
+} where from <= to
+  // The stretches run from one end to the other, with no gap and no overlap.
+  claim (@stretches.first()?.from else @to) == @from
+  claim (@stretches.last()?.to else @from) == @to
+  claim every i in 1..@stretches.size { @stretches[i - 1].to == @stretches[i].from }
+  claim minutes_of(@stretches).size == @to - @from
+
+// What the stretches mean: a state for each minute. The claims are all stated in these terms.
+pub spec fn minutes_of(stretches: [Stretch]) -> [State] {
+  stretches.flat_map(stretch => List.filled(stretch.length(), stretch.state))
+}
+
+pub spec fn Timeline.minutes(self) -> [State] { minutes_of(@stretches) }
+
+proof fn stretch_is_in_place(timeline: Timeline, index: Size) {
+  require index < timeline.stretches.size
+
+  spec stretch = timeline.stretches[index]
+  spec start = stretch.from - timeline.from
+  claim minutes_of(timeline.stretches[..index]).size == start
+  claim stretch.to <= timeline.to
+  claim every at in start..start + stretch.length() { timeline.minutes()[at] == stretch.state }
+
+  if index > 0 { stretch_is_in_place(timeline, index - 1) }
+  prove timeline.stretches
+    == timeline.stretches[..index] + [stretch] + timeline.stretches[index + 1..]
+}
+
+// Returns a timeline with no minutes in it yet.
+pub fn Timeline.starting(at: Minute) -> Timeline { Timeline { from: at, to: at, stretches: [] } }
+
+// Adds the minutes up to `to`. They join the last stretch if they're just like it.
+pub fn Timeline.extend(edit self, to: Minute, state: State, is_rough: Bool = false) {
+  require @to <= to
+  claim @from == old @from and @to == to
+  claim @minutes() == old @minutes() + List.filled(to - old @to, state)
+
+  if to == @to { return }
+  var from = @to
+  if @stretches.last() is some(last) and last.state == state and last.is_rough == is_rough {
+    from = last.from
+    @stretches.pop()
+  }
+
+  @stretches.push(Stretch { from, to, state, is_rough })
+  @to = to
+}
+
+// Adds the minutes up to `to`, as `source` has them.
+fn Timeline.copy_from(edit self, source: Timeline, to: Minute) {
+  require source.from <= @to <= to <= source.to
+  claim @from == old @from and @to == to
+  claim @minutes() == old @minutes() + source.minutes()[old @to - source.from..to - source.from]
+
+  for index, stretch in source.stretches {
+    invariant @from == old @from
+    invariant @to == (source.from + minutes_of(source.stretches[..index]).size).clamp(old @to, to)
+    invariant @minutes()
+      == old @minutes() + source.minutes()[old @to - source.from..@to - source.from]
+
+    proof stretch_is_in_place(source, index)
+
+    end = min(stretch.to, to)
+    if end > @to { @extend(end, stretch.state, is_rough: stretch.is_rough) }
+  }
+}
+
+pub fn Timeline.between(self, from: Minute, to: Minute) -> Timeline {
+  require @from <= from <= to <= @to
+  claim result.from == from and result.to == to
+  claim result.minutes() == @minutes()[from - @from..to - @from]
+
+  var part = Timeline.starting(from)
+  part.copy_from(self, to)
+  part
+}
+
+// Writes a stretch over whatever was there, and leaves every other minute as it was.
+pub fn Timeline.write(edit self, stretch: Stretch) {
+  require @from <= stretch.from and stretch.to <= @to
+  claim @from == old @from and @to == old @to
+  claim @minutes()
+    == (old @minutes())[..stretch.from - @from]
+      + List.filled(stretch.length(), stretch.state)
+      + (old @minutes())[stretch.to - @from..]
+
+  var written = @between(@from, stretch.from)
+  written.extend(stretch.to, stretch.state, is_rough: stretch.is_rough)
+  written.copy_from(self, @to)
+  self = written
+}
