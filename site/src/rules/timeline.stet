@@ -102,3 +102,21 @@ pub fn Timeline.write(edit self, stretch: Stretch) {
   written.copy_from(self, @to)
   self = written
 }
+
+// Returns the first minute that isn't unknown, or the end if there's none.
+pub fn Timeline.first_known(self) -> Minute {
+  claim @from <= result <= @to
+  claim every at in 0..result - @from { @minutes()[at] == :unknown }
+
+  for index, stretch in @stretches {
+    invariant every at in 0..minutes_of(@stretches[..index]).size {
+      @minutes().get(at) == State.unknown
+    }
+
+    proof stretch_is_in_place(self, index)
+
+    if stretch.state != :unknown { return stretch.from }
+  }
+
+  @to
+}

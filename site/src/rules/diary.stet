@@ -1,0 +1,128 @@
+// A customer's diary: what's been settled, and the latest tap, which is still running.
+import ./clock { Minute, end_of_time, hour }
+import ./supply { State }
+import ./timeline { Stretch, Timeline }
+
+// A tap is believed for this long. After that, the next one may well have been forgotten, and
+// nobody knows when, so all the time since the tap is unknown until someone vouches for it.
+pub const trust_limit = 12 * hour
+
+pub data Tap { at: Minute, state: State }
+
+pub fn Tap.has_lapsed(self, now: Minute) -> Bool { (now - @at).abs() > trust_limit }
+
+pub type Diary { pub readonly settled: Timeline, pub readonly last_tap: Tap? = none }
+  where settled.from == 0 and settled.to == end_of_time
+
+pub fn Diary.new() -> Diary {
+  claim every minute in 0..end_of_time { result.settled.minutes()[minute] == :unknown }
+
+  var settled = Timeline.starting(0)
+  settled.extend(end_of_time, :unknown)
+  Diary { settled }
+}
+
+// What the diary says of a minute, if it's read at `now`.
+pub spec fn Diary.says(self, minute: Int, now: Minute) -> State {
+  if @last_tap is some(tap) and tap.at <= minute < now <= tap.at + 12 * 60 { return tap.state }
+  @settled.minutes().get(minute) else :unknown
+}
+
+// Returns all of time, including what the latest tap covers.
+fn Diary.read(self, now: Minute) -> Timeline {
+  claim result.from == 0 and result.to == end_of_time
+  claim every minute in 0..end_of_time { result.minutes()[minute] == @says(minute, now) }
+
+  var all = @settled
+  if @last_tap is some(tap) and tap.at < now and not tap.has_lapsed(now) {
+    all.write(Stretch { from: tap.at, to: now, state: tap.state })
+  }
+
+  all
+}
+
+// Returns the time from the diary's first entry until now.
+pub fn Diary.history(self, now: Minute) -> Timeline {
+  claim result.to == now
+  claim every minute in 0..result.from { @says(minute, now) == :unknown }
+  claim every minute in result.from..now {
+    result.minutes()[minute - result.from] == @says(minute, now)
+  }
+
+  first_tap = @last_tap?.at else now
+  @read(now).between(min(min(@settled.first_known(), first_tap), now), now)
+}
+
+pub fn Diary.is_empty(self) -> Bool {
+  @last_tap is none and @settled.stretches.all(it => it.state == :unknown)
+}
+
+pub fn Diary.state_now(self, now: Minute) -> State {
+  if @last_tap is some(tap) and not tap.has_lapsed(now) { tap.state } else { :unknown }
+}
+
+// Says how things stand from now on. A tap of :unknown stops the recording.
+pub fn Diary.tap(edit self, state: State, now: Minute) {
+  claim @state_now(now) == state
+
+  // A tap never changes the past, so it can't turn unknown time into a cut.
+  claim every minute in 0..end_of_time { @says(minute, now) == (old self).says(minute, now) }
+
+  @settled = @read(now)
+  @last_tap = if state == :unknown { none } else { Tap { at: now, state } }
+}
+
+// Writes down some time that has passed.
+pub fn Diary.fill_in(edit self, stretch: Stretch, now: Minute) {
+  claim every minute in 0..end_of_time {
+    @says(minute, now)
+      == if stretch.from <= minute < stretch.to {
+        stretch.state
+      } else {
+        (old self).says(minute, now)
+      }
+  }
+
+  // The latest tap mustn't go on covering these minutes, so its time is settled first.
+  if @last_tap is some(tap) and tap.at < stretch.to { @tap(@state_now(now), now) }
+  @settled.write(stretch)
+}
+
+// Makes a stretch's time unknown. If it's the one that's still running, the recording stops.
+pub fn Diary.erase(edit self, stretch: Stretch, now: Minute) {
+  if @is_running(stretch, now) { @last_tap = none }
+  @fill_in(Stretch { from: stretch.from, to: stretch.to, state: :unknown }, now)
+}
+
+// Whether the latest tap is carrying this stretch on.
+pub fn Diary.is_running(self, stretch: Stretch, now: Minute) -> Bool {
+  if stretch.is_rough or stretch.state != @state_now(now) { return false }
+  @last_tap is some(tap) and stretch.from <= tap.at <= stretch.to
+}
+
+// Vouches, from memory, that nothing has changed since the latest tap.
+pub fn Diary.vouch(edit self, now: Minute) {
+  Tap { at, state } = @last_tap else return
+  if at < now {
+    @fill_in(Stretch { from: at, to: now, state, is_rough: true }, now)
+  }
+
+  @tap(state, now)
+}
+
+// Returns when the present state began.
+pub fn Diary.changed_at(self, now: Minute) -> Minute {
+  state = @state_now(now)
+  history = @history(now)
+  history.stretches.last_where(it => it.state != state)?.to else history.from
+}
+
+// Returns what to fill in if the latest change really came `minutes` before it was tapped. It's
+// none if that would swallow the entry before.
+pub fn Diary.backdated(self, minutes: Size, now: Minute) -> Stretch? {
+  state = @state_now(now)
+  if state == :unknown or minutes == 0 { return none }
+  before = try @read(now).between(0, now).stretches.last_where(it => it.state != state)
+  if before.length() <= minutes { return none }
+  Stretch { from: before.to - minutes, to: before.to, state, is_rough: true }
+}

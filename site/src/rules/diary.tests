@@ -1,0 +1,86 @@
+import ./helpers { noon, parts_of }
+
+fn cut_at_noon() -> Diary {
+  var diary = Diary()
+  diary.tap(:grid, noon - 60)
+  diary.tap(:no_power, noon)
+  diary
+}
+
+test "a new diary has no history" {
+  expect Diary().is_empty() and Diary().history(noon).stretches.is_empty()
+}
+
+test "each tap lasts until the next, and the latest until now" {
+  var diary = cut_at_noon()
+  diary.tap(:generator, noon + 10)
+  expect parts_of(diary.history(noon + 45)) == [(:grid, 60), (:no_power, 10), (:generator, 35)]
+}
+
+test "a slip that's put right in the same minute leaves no trace" {
+  var diary = cut_at_noon()
+  diary.tap(:grid, noon)
+  expect parts_of(diary.history(noon + 5)) == [(:grid, 65)]
+  expect diary.changed_at(noon + 5) == noon - 60
+}
+
+test "a cut that's left for over twelve hours is unknown, even after the next tap" {
+  var diary = cut_at_noon()
+  expect parts_of(diary.history(noon + 720)) == [(:grid, 60), (:no_power, 720)]
+  expect parts_of(diary.history(noon + 721)) == [(:grid, 60), (:unknown, 721)]
+  diary.tap(:no_power, noon + 800)
+  expect parts_of(diary.history(noon + 805)) == [(:grid, 60), (:unknown, 800), (:no_power, 5)]
+}
+
+test "a long cut counts once someone vouches for it" {
+  var diary = cut_at_noon()
+  diary.vouch(noon + 2000)
+  expect parts_of(diary.history(noon + 2005)) == [(:grid, 60), (:no_power, 2000), (:no_power, 5)]
+  expect diary.changed_at(noon + 2005) == noon
+}
+
+test "vouching can't write over what was filled in since the tap" {
+  var diary = cut_at_noon()
+  diary.fill_in(Stretch { from: noon + 100, to: noon + 200, state: :grid }, noon + 1000)
+  diary.vouch(noon + 1000)
+  expect parts_of(diary.history(noon + 1000))
+    == [(:grid, 60), (:unknown, 100), (:grid, 100), (:unknown, 800)]
+}
+
+test "filling in part of the running stretch leaves it running" {
+  var diary = cut_at_noon()
+  diary.fill_in(Stretch { from: noon + 10, to: noon + 30, state: :generator }, noon + 60)
+  expect parts_of(diary.history(noon + 90))
+    == [(:grid, 60), (:no_power, 10), (:generator, 20), (:no_power, 60)]
+}
+
+test "erasing the running stretch stops the recording, and erasing another doesn't" {
+  var diary = cut_at_noon()
+  [grid, cut] = diary.history(noon + 30).stretches else panic("there should be two")
+  diary.erase(grid, noon + 30)
+  expect parts_of(diary.history(noon + 40)) == [(:no_power, 40)]
+  diary.erase(cut, noon + 33)
+  expect diary.is_empty()
+}
+
+test "a late tap can be moved back, but not over the whole entry before it" {
+  diary = cut_at_noon()
+  expect diary.backdated(30, noon + 5)
+    == Stretch { from: noon - 30, to: noon, state: :no_power, is_rough: true }
+  expect diary.backdated(60, noon + 5) is none
+}
+
+test "when the clock is put back, the newer taps win" {
+  var diary = cut_at_noon()
+  expect diary.state_now(noon - 20) == :no_power
+  diary.tap(:generator, noon - 20)
+  expect parts_of(diary.history(noon + 10)) == [(:grid, 40), (:generator, 30)]
+}
+
+test "erasing the time that a tap was moved back by leaves the tap running" {
+  var diary = cut_at_noon()
+  earlier = diary.backdated(30, noon) else panic("there's room")
+  diary.fill_in(earlier, noon)
+  diary.erase(earlier, noon + 20)
+  expect parts_of(diary.history(noon + 25)) == [(:grid, 30), (:unknown, 30), (:no_power, 25)]
+}
