@@ -25,7 +25,7 @@ pub spec fn minutes_of(stretches: [Stretch]) -> [State] {
 
 pub spec fn Timeline.minutes(self) -> [State] { minutes_of(@stretches) }
 
-proof fn stretch_is_in_place(timeline: Timeline, index: Size) {
+pub proof fn stretch_is_in_place(timeline: Timeline, index: Size) {
   require index < timeline.stretches.size
 
   spec stretch = timeline.stretches[index]

@@ -1,0 +1,71 @@
+// Counting a timeline's minutes.
+import ./clock { Minute, day, hour }
+import ./supply { State, Supply }
+import ./timeline { Timeline, minutes_of }
+
+// How many minutes there were of each supply.
+pub data Totals { grid: Int = 0, generator: Int = 0, no_power: Int = 0, unknown: Int = 0 }
+
+pub fn Totals.of(self, supply: Supply) -> Int {
+  match supply {
+    :grid => @grid
+    :generator => @generator
+    :no_power => @no_power
+    :unknown => @unknown
+  }
+}
+
+pub fn Totals.add(edit self, supply: Supply, minutes: Int) {
+  match supply {
+    :grid => @grid += minutes
+    :generator => @generator += minutes
+    :no_power => @no_power += minutes
+    :unknown => @unknown += minutes
+  }
+}
+
+pub fn Totals.known(self) -> Int { @grid + @generator + @no_power }
+
+pub fn Totals.all(self) -> Int { @known() + @unknown }
+
+pub fn totals_of(timeline: Timeline) -> Totals {
+  claim result.all() == timeline.to - timeline.from
+  claim result.grid == timeline.minutes().count(it => it == :grid)
+  claim result.generator == timeline.minutes().count(it => it is :generator | :both)
+  claim result.no_power == timeline.minutes().count(it => it == :no_power)
+  claim result.unknown == timeline.minutes().count(it => it == :unknown)
+
+  var totals = Totals {}
+  for index, stretch in timeline.stretches {
+    invariant totals.all() == minutes_of(timeline.stretches[..index]).size
+
+    totals.add(stretch.state.supply, stretch.length())
+  }
+
+  totals
+}
+
+pub fn minutes_in(timeline: Timeline, state: State) -> Int {
+  timeline.stretches.filter(it => it.state == state).sum(it => Int(it.length()))
+}
+
+pub fn rough_minutes(timeline: Timeline) -> Int {
+  timeline.stretches.filter(it => it.is_rough).sum(it => Int(it.length()))
+}
+
+// Scales an amount to 24 hours of known time, so that gaps in the diary don't water it down. It's
+// none until there's a whole day to go by.
+pub fn Totals.per_day(self, amount: Int) -> Int? {
+  if @known() < day { return none }
+  (amount * day + @known() / 2) / @known()
+}
+
+// Nigeria's tariff bands each promise at least so many hours of grid a day.
+pub table band(whole_hours: Int) -> Str? {
+  20..=24 => "A"
+  16..=19 => "B"
+  12..=15 => "C"
+  8..=11  => "D"
+  4..=7   => "E"
+  else    => none
+}
