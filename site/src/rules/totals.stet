@@ -29,7 +29,8 @@ pub fn Totals.known(self) -> Int { @grid + @generator + @no_power }
 pub fn Totals.all(self) -> Int { @known() + @unknown }
 
 pub fn totals_of(timeline: Timeline) -> Totals {
-  claim result.all() == timeline.to - timeline.from
+  claim result.grid + result.generator + result.no_power + result.unknown
+    == timeline.to - timeline.from
   claim result.grid == timeline.minutes().count(it => it == :grid)
   claim result.generator == timeline.minutes().count(it => it is :generator | :both)
   claim result.no_power == timeline.minutes().count(it => it == :no_power)

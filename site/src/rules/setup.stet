@@ -1,0 +1,34 @@
+// What the electrician assumes about the house and the equipment.
+import json { Json }
+
+pub type Watts = Int where 1 <= it <= 100_000, "Enter from 1 to 100,000 watts."
+pub type WattHours = Int where 1 <= it <= 1_000_000
+pub type Naira = Int where 0 <= it <= 1_000_000, "Enter from 0 to 1,000,000 naira."
+
+pub const inverter_efficiency_percent = 90
+
+// A battery wears out quickly if it's run flat, so only part of its rated size is used.
+pub table Chemistry | label: Str            | usable_percent: Size {
+  lithium           | "Lithium"             | 90
+  lead_acid         | "Tubular (lead-acid)" | 50
+}
+
+pub data Setup {
+  load: Watts = 450,
+  charger: Watts = 1200,
+  chemistry: Chemistry = :lithium,
+  fuel_cost_an_hour: Naira = 1000,
+  charges_from_generator: Bool = false,
+  runs_in_every_cut: Bool = true,
+}
+
+pub Setup is Json
+
+// What the battery gives up to carry the load, in watts, with the inverter's losses.
+pub fn Setup.draw(self) -> Int { (@load * 100).ceil_div(inverter_efficiency_percent) }
+
+// How much a battery of this rated size can hold for use, in watt-minutes.
+pub fn Setup.capacity(self, size: WattHours) -> Int { size * 60 * @chemistry.usable_percent / 100 }
+
+// The cost of running the generator for this long, to the nearest naira.
+pub fn Setup.fuel_cost(self, minutes: Int) -> Int { (minutes * @fuel_cost_an_hour + 30) / 60 }
