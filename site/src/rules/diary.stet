@@ -1,4 +1,5 @@
 // A customer's diary: what's been settled, and the latest tap, which is still running.
+import json { Json }
 import ./clock { Minute, end_of_time, hour }
 import ./supply { State }
 import ./timeline { Stretch, Timeline }
@@ -125,4 +126,30 @@ pub fn Diary.backdated(self, minutes: Size, now: Minute) -> Stretch? {
   before = try @read(now).between(0, now).stretches.last_where(it => it.state != state)
   if before.length() <= minutes { return none }
   Stretch { from: before.to - minutes, to: before.to, state, is_rough: true }
+}
+
+// A diary is saved without its unknown time, which is whatever the entries leave out.
+pub data SavedDiary { entries: List<Stretch>, last_tap: Tap? = none }
+
+pub Diary is Json
+
+pub Diary is StandIn {
+  fn stand_in(self) -> SavedDiary {
+    SavedDiary {
+      entries: @settled.stretches.filter(it => it.state != :unknown),
+      last_tap: @last_tap,
+    }
+  }
+
+  fn from_stand_in(take saved: SavedDiary) -> Diary? {
+    var settled = Timeline.starting(0)
+    for entry in saved.entries {
+      if entry.from < settled.to { return none }
+      settled.extend(entry.from, :unknown)
+      settled.extend(entry.to, entry.state, is_rough: entry.is_rough)
+    }
+
+    settled.extend(end_of_time, :unknown)
+    Diary { settled, last_tap: saved.last_tap }
+  }
 }

@@ -1,4 +1,4 @@
-import ./helpers { noon, parts_of }
+import ./helpers { Length, noon, parts_of }
 
 fn cut_at_noon() -> Diary {
   var diary = Diary()
@@ -83,4 +83,20 @@ test "erasing the time that a tap was moved back by leaves the tap running" {
   diary.fill_in(earlier, noon)
   diary.erase(earlier, noon + 20)
   expect parts_of(diary.history(noon + 25)) == [(:grid, 30), (:unknown, 30), (:no_power, 25)]
+}
+
+test "a diary reads back as it was saved" (taps: List<(State, Length)>) {
+  var diary = Diary(), now = noon
+  for (state, gap) in taps {
+    now += gap * 2
+    diary.tap(state, now)
+  }
+
+  expect json.try_decode<Diary>(json.encode(diary)) == diary
+}
+
+test "saved entries that overlap aren't read" {
+  text = `{"entries":[{"from":0,"to":9,"state":"grid"},{"from":9,"to":20,"state":"no_power"}]}`
+  expect json.try_decode<Diary>(text) is not none
+  expect json.try_decode<Diary>(text.replace(`"from":9`, `"from":8`)) is none
 }

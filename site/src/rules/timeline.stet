@@ -1,9 +1,12 @@
 // A span of time in which every minute has exactly one state.
+import json { Json }
 import ./clock { Minute }
 import ./supply { State }
 
 // The minutes from `from` up to, but not including, `to`. A rough one was filled in from memory.
 pub data Stretch { from: Minute, to: Minute, state: State, is_rough: Bool = false } where from < to
+
+pub Stretch is Json
 
 pub fn Stretch.length(self) -> Size { @to - @from }
 
