@@ -25,7 +25,7 @@ pub fn State.has_generator(self) -> Bool { self is :generator | :both }
 // Whether the grid is known to have been off.
 pub fn State.is_cut(self) -> Bool { self is :generator | :no_power }
 
-pub table state_of(has_grid: Bool, has_generator: Bool) -> State {
+table state_of(has_grid: Bool, has_generator: Bool) -> State {
   true  | false => :grid
   true  | true  => :both
   false | true  => :generator
@@ -39,3 +39,23 @@ claim every state: State {
 claim every state: State { (state.supply == :unknown) == (state == :unknown) }
 claim every state: State { (state.supply == :no_power) == (state == :no_power) }
 claim every state: State { (state.supply == :generator) == state.has_generator() }
+
+// The four things that a customer can tap.
+pub table Switch | label: Str {
+  light_on       | "Light on"
+  light_off      | "Light off"
+  generator_on   | "Generator on"
+  generator_off  | "Generator off"
+}
+
+// Returns the state that follows, or none if the tap doesn't say enough.
+pub fn Switch.pressed_in(self, state: State) -> State? {
+  match self {
+    :light_on => state_of(true, state.has_generator())
+    :light_off => state_of(false, state.has_generator())
+    :generator_on => state_of(state.has_grid(), true)
+    // A quiet generator says nothing about the grid.
+    :generator_off if state == :unknown => none
+    :generator_off => state_of(state.has_grid(), false)
+  }
+}

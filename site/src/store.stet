@@ -1,0 +1,44 @@
+// The diary that's kept on this device, and every way of changing it.
+import storage
+import extra/undo
+import ./rules/clock { Minute }
+import ./rules/diary { Diary }
+import ./rules/supply { Switch }
+import ./wall_clock
+
+var versions = undo.History<Diary>.new(max_steps: 50)
+
+// :unsent is the area that survives the phone's battery dying just after a tap.
+live slot = storage.slot("diary", Diary(), area: :unsent, on.outside_change: @versions.clear())
+
+pub live diary = @slot.value
+pub live is_unreadable = @slot.is_unreadable
+pub live can_undo = @versions.can_undo()
+
+fn change(make_change: pure fn(edit Diary, Minute)) {
+  now = wall_clock.refresh()
+  before = @slot.change(saved => {
+    earlier = copy saved
+    make_change(edit saved, now)
+    earlier
+  })
+
+  if before != @slot.value { @versions.record(before) }
+}
+
+pub fn undo_last() {
+  var restored = copy @diary
+  if @versions.undo(edit restored) { @slot.set(restored) }
+}
+
+pub fn press(switch: Switch) {
+  change((it, now) => if switch.pressed_in(it.state_now(now)) is some(next) { it.tap(next, now) })
+}
+
+pub fn pause() { change((it, now) => it.tap(:unknown, now)) }
+
+pub fn vouch() { change((it, now) => it.vouch(now)) }
+
+pub fn backdate(minutes: Size) {
+  change((it, now) => if it.backdated(minutes, now) is some(earlier) { it.fill_in(earlier, now) })
+}

@@ -1,0 +1,106 @@
+// The card where the customer taps.
+import icons { Icon }
+import ../rules/diary { Tap, trust_limit }
+import ../rules/supply { State, Switch }
+import ../rules/words
+import ../store
+import ../wall_clock
+
+const backdating_steps: [Size; 3] = [10, 30, 60]
+
+table headline(state: State) -> Str {
+  :grid      => "Light is on"
+  :both      => "Light is on, and so is the generator"
+  :generator => "On the generator"
+  :no_power  => "Light is off"
+  :unknown   => "What’s on right now?"
+}
+
+pub view Now() {
+  live state = store.diary.state_now(wall_clock.now)
+
+  <section class="card now" aria-label="Right now" tabindex="-1">
+    <div class="stack controls">
+      if store.diary.last_tap is some(tap) and tap.has_lapsed(wall_clock.now) {
+        <LapsedQuestion tap={tap}/>
+      } else {
+        <Status state={@state}/>
+        <Switches state={@state}/>
+        if @state != :unknown { <Corrections/> }
+      }
+    </div>
+  </section>
+}
+
+view Status(state: State) {
+  live since = store.diary.changed_at(wall_clock.now)
+
+  <hgroup>
+    <h2 aria-live="polite">{headline(state)}</h2>
+    <p>
+      if state == :unknown {
+        "Tap to start recording, and again at each change."
+      } else {
+        "Since {words.time_beside(@since, wall_clock.now)} · {words.length(wall_clock.now - @since)}"
+      }
+    </p>
+  </hgroup>
+}
+
+// There's a button for each side of each switch, so that a double tap does no harm.
+view Switches(state: State) {
+  <div class="switches">
+    for switch in Switch.all {
+      next = switch.pressed_in(state)
+      <button
+        class="switch-{switch.name}"
+        aria-pressed={next == state}
+        disabled={next is none}
+        on.click={store.press(switch)}
+      >
+        match switch {
+          :light_on => <Icon name={icons.lightbulb}/>
+          :light_off => <Icon name={icons.lightbulb_off}/>
+          :generator_on => <Icon name={icons.fuel}/>
+          :generator_off => <Icon name={icons.power_off}/>
+        }
+        {switch.label}
+      </button>
+    }
+  </div>
+}
+
+view Corrections() {
+  <div class="row late">
+    <span class="muted">"Tapped late by"</span>
+    for minutes in backdating_steps {
+      <button
+        class="small"
+        aria-label="Tapped late by {words.length(minutes)}"
+        disabled={store.diary.backdated(minutes, wall_clock.now) is none}
+        on.click={store.backdate(minutes)}
+      >
+        {words.length(minutes)}
+      </button>
+    }
+  </div>
+  <div class="row late">
+    <span class="muted">"Going out?"</span>
+    <button class="small" on.click={store.pause()}>
+      <Icon name={icons.pause}/>"Pause the diary"
+    </button>
+  </div>
+}
+
+view LapsedQuestion(tap: Tap) {
+  <hgroup>
+    <h2>"Has it stayed the same?"</h2>
+    <p>"Your last tap said “{headline(tap.state)}”, on {words.date_and_time(tap.at)}."</p>
+  </hgroup>
+  <button class="primary" on.click={store.vouch()}>"Yes, the whole time"</button>
+  <button on.click={store.pause()}>"No, or I’m not sure"</button>
+  <small class="muted">
+    "After {words.length(trust_limit)} with no tap, the diary doesn’t guess. "
+    "That time stays unknown unless you say yes, or fill it in."
+  </small>
+}

@@ -1,0 +1,80 @@
+// A test's clock starts at 9 am on Monday, 1 March 2027.
+import test_tabs { BrowserTab, css, open_blank_tab, open_tab, role, wait }
+
+with test_tabs
+
+fn status(tab: BrowserTab) -> List<Text> { tab.texts(css(".now hgroup > *")) }
+
+test "each tap changes one switch, and the card says since when" {
+  tab = open_tab("/")
+  expect tab.is_disabled("Generator off")
+  tab.click("Light off")
+  wait(10m)
+  expect status(tab) == ["Light is off", "Since 9:00 am · 10 min"]
+  tab.click("Generator on")
+  wait(65m)
+  expect status(tab) == ["On the generator", "Since 9:10 am · 1 h 5 min"]
+  expect tab.texts(css(".now [aria-pressed=true]")) == ["Light off", "Generator on"]
+  tab.click("Light on")
+  expect status(tab) == ["Light is on, and so is the generator", "Since 10:15 am · 0 min"]
+  tab.click("Generator off")
+  tab.reload()
+  expect status(tab) == ["Light is on", "Since 10:15 am · 0 min"]
+}
+
+test "times are the device's own" {
+  tab = open_blank_tab()
+  tab.set_time_zone("Africa/Lagos")
+  tab.visit("/")
+  tab.click("Light on")
+  expect status(tab) == ["Light is on", "Since 10:00 am · 0 min"]
+}
+
+test "a double tap counts once, and one Undo takes it back" {
+  tab = open_tab("/")
+  tab.click("Light on")
+  wait(20m)
+  tab.double_click("Light off")
+  expect status(tab)[0] == "Light is off"
+  tab.click("Undo")
+  expect status(tab) == ["Light is on", "Since 9:00 am · 20 min"]
+}
+
+test "a late tap is moved back, as far as there's room" {
+  tab = open_tab("/")
+  tab.click("Light on")
+  wait(45m)
+  tab.click("Light off")
+  expect tab.is_disabled("Tapped late by 1 h")
+  tab.click("Tapped late by 30 min")
+  expect status(tab) == ["Light is off", "Since 9:15 am · 30 min"]
+}
+
+test "after twelve hours the page asks, and a yes keeps the time" {
+  tab = open_tab("/")
+  tab.click("Light off")
+  wait(12h)
+  expect status(tab) == ["Light is off", "Since 9:00 am · 12 h"]
+  wait(4h)
+  expect status(tab)[1] == "Your last tap said “Light is off”, on Mon 1 Mar, 9:00 am."
+  tab.click("No, or I’m not sure")
+  expect status(tab)[0] == "What’s on right now?"
+  tab.click("Undo")
+  tab.click("Yes, the whole time")
+  expect status(tab) == ["Light is off", "Since Mon 1 Mar, 9:00 am · 16 h"]
+}
+
+test "two tabs keep one diary, and neither can undo the other's tap" {
+  (first, second) = (open_tab("/"), open_tab("/"))
+  first.click("Light on")
+  second.click("Generator on")
+  expect status(first)[0] == "Light is on, and so is the generator"
+  expect first.is_disabled("Undo") and second.is_enabled("Undo")
+}
+
+test "a saved diary that can't be read is reported" {
+  tab = open_tab("/")
+  tab.store(:unsent, "diary", "rubbish")
+  tab.reload()
+  expect tab.has_text(css(".alert"), "can’t be read")
+}
