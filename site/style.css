@@ -14,7 +14,7 @@
   --unknown: repeating-linear-gradient(135deg, var(--hatch) 0 1.5px, var(--card) 1.5px 5px);
 }
 
-body {
+html, body {
   background: var(--paper);
   print-color-adjust: exact;
 }

@@ -2,7 +2,7 @@
 
 .masthead { display: flex; flex-wrap: wrap; gap: 0.25rem; align-items: center; padding: 1rem 0 0.75rem; }
 
-h1 { display: flex; margin-inline-end: auto; font-size: clamp(0.9rem, 3.6vw, 1.4rem); white-space: nowrap; }
+h1 { display: flex; margin: 0 auto 0 0; font-size: clamp(0.9rem, 3.6vw, 1.4rem); white-space: nowrap; }
 h1 span { padding: 0.35em 0.5em; }
 h1 .on { border-radius: 0.5em 0 0 0.5em; background: var(--grid); color: #2b2100; }
 h1 .off { border-radius: 0 0.5em 0.5em 0; background: #222a52; color: white; }

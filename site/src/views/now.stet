@@ -5,12 +5,13 @@ import ../rules/supply { State, Switch }
 import ../rules/words
 import ../store
 import ../wall_clock
+import ./scene { Scene }
 
 const backdating_steps: [Size; 3] = [10, 30, 60]
 
 table headline(state: State) -> Str {
   :grid      => "Light is on"
-  :both      => "Light is on, and so is the generator"
+  :both      => "Light and generator on"
   :generator => "On the generator"
   :no_power  => "Light is off"
   :unknown   => "What’s on right now?"
@@ -20,6 +21,7 @@ pub view Now() {
   live state = store.diary.state_now(wall_clock.now)
 
   <section class="card now" aria-label="Right now" tabindex="-1">
+    <Scene state={@state}/>
     <div class="stack controls">
       if store.diary.last_tap is some(tap) and tap.has_lapsed(wall_clock.now) {
         <LapsedQuestion tap={tap}/>

@@ -16,7 +16,7 @@ test "each tap changes one switch, and the card says since when" {
   expect status(tab) == ["On the generator", "Since 9:10 am · 1 h 5 min"]
   expect tab.texts(css(".now [aria-pressed=true]")) == ["Light off", "Generator on"]
   tab.click("Light on")
-  expect status(tab) == ["Light is on, and so is the generator", "Since 10:15 am · 0 min"]
+  expect status(tab) == ["Light and generator on", "Since 10:15 am · 0 min"]
   tab.click("Generator off")
   tab.reload()
   expect status(tab) == ["Light is on", "Since 10:15 am · 0 min"]
@@ -68,7 +68,7 @@ test "two tabs keep one diary, and neither can undo the other's tap" {
   (first, second) = (open_tab("/"), open_tab("/"))
   first.click("Light on")
   second.click("Generator on")
-  expect status(first)[0] == "Light is on, and so is the generator"
+  expect status(first)[0] == "Light and generator on"
   expect first.is_disabled("Undo") and second.is_enabled("Undo")
 }
 
@@ -77,4 +77,15 @@ test "a saved diary that can't be read is reported" {
   tab.store(:unsent, "diary", "rubbish")
   tab.reload()
   expect tab.has_text(css(".alert"), "can’t be read")
+}
+
+test "the picture follows the switches" {
+  tab = open_tab("/")
+  tab.click("Generator on")
+  expect tab.count(css(".scene.has-generator:not(.has-grid)")) == 1
+  tab.click("Light on")
+  tab.click("Generator off")
+  expect tab.count(css(".scene.has-grid:not(.has-generator)")) == 1
+  tab.click("Pause the diary")
+  expect tab.count(css(".scene.foggy:not(.has-grid)")) == 1
 }
