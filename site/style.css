@@ -41,3 +41,39 @@ html, body {
 @media (max-width: 40rem) {
   .card { padding: 1rem; }
 }
+
+.sidebar-layout { display: grid; grid-template-columns: minmax(0, 1fr); gap: 1rem; }
+
+@media (min-width: 56rem) {
+  .sidebar-layout { grid-template-columns: 23rem minmax(0, 1fr); }
+}
+
+.legend {
+  display: flex;
+  flex-wrap: wrap;
+  gap: 0.25rem 0.9rem;
+  margin: 0;
+  padding: 0;
+  font-size: 0.85rem;
+  list-style: none;
+}
+
+.legend li { margin: 0; }
+
+.swatch {
+  display: inline-block;
+  width: 0.85em;
+  height: 0.85em;
+  margin-inline-end: 0.4em;
+  border-radius: 3px;
+  vertical-align: -0.08em;
+}
+
+.swatch.is-unknown { box-shadow: inset 0 0 0 1px var(--hatch); }
+
+.hour-axis { display: flex; color: var(--muted-foreground); font-size: 0.72rem; }
+.hour-axis span { flex: 1; padding-left: 0.25rem; border-left: 1px solid var(--hatch); }
+
+/* A day from midnight to midnight. What's left bare at its end hasn't happened yet. */
+.strip { display: flex; height: 2.25rem; overflow: hidden; border-radius: 6px; background: var(--muted); }
+.strip > * { flex: none; }

@@ -1,6 +1,7 @@
 import icons { Icon }
+import widgets/tooltips
 import ./store
-import ./views/now { Now }
+import ./views/diary_screen { DiaryScreen }
 
 view Page() {
   <div class="page">
@@ -16,7 +17,8 @@ view Page() {
           "The diary that was saved on this device can’t be read. Your next tap starts a new one."
         </p>
       }
-      <Now/>
+      <DiaryScreen/>
     </main>
+    <tooltips.Tooltips/>
   </div>
 }

@@ -12,6 +12,7 @@ var versions = undo.History<Diary>.new(max_steps: 50)
 live slot = storage.slot("diary", Diary(), area: :unsent, on.outside_change: @versions.clear())
 
 pub live diary = @slot.value
+pub live history = @diary.history(wall_clock.now)
 pub live is_unreadable = @slot.is_unreadable
 pub live can_undo = @versions.can_undo()
 

@@ -91,6 +91,16 @@ pub fn Timeline.between(self, from: Minute, to: Minute) -> Timeline {
   part
 }
 
+// Like `between`, for any range. Time before the timeline is unknown, and time after it is left
+// off.
+pub fn Timeline.window(self, from: Int, to: Int) -> Timeline {
+  var part = Timeline.starting(from.clamp(0, @to))
+  end = to.clamp(part.from, @to)
+  part.extend(@from.clamp(part.from, end), :unknown)
+  if part.to < end { part.copy_from(self, end) }
+  part
+}
+
 // Writes a stretch over whatever was there, and leaves every other minute as it was.
 pub fn Timeline.write(edit self, stretch: Stretch) {
   require @from <= stretch.from and stretch.to <= @to

@@ -27,3 +27,12 @@ test "each minute has what was last written over it" (writes: List<(Small, Small
   expect timeline.stretches.flat_map(it => List.filled(it.length(), (it.state, it.is_rough)))
     == model
 }
+
+test "a window is unknown before the timeline, and stops where that does" {
+  var timeline = Timeline.starting(10)
+  timeline.extend(20, :grid)
+  expect timeline.window(5, 30).stretches
+    == [Stretch { from: 5, to: 10, state: :unknown }, Stretch { from: 10, to: 20, state: :grid }]
+  expect timeline.window(-5, 3).stretches == [Stretch { from: 0, to: 3, state: :unknown }]
+  expect timeline.window(25, 30).stretches.is_empty()
+}

@@ -43,6 +43,8 @@ pub fn time_beside(minute: Minute, beside: Minute) -> Text {
   if minute / day == beside / day { clock_time(minute) } else { date_and_time(minute) }
 }
 
+pub fn span(from: Minute, to: Minute) -> Text { "{date_and_time(from)} to {time_beside(to, from)}" }
+
 // Rounds to a whole percent, but never so far that a little reads as none, or most as all.
 pub fn percent(part: Int, whole: Int) -> Text {
   if part == 0 { return "0%" }

@@ -1,0 +1,10 @@
+import ../store
+import ./days { Days }
+import ./now { Now }
+
+pub view DiaryScreen() {
+  <div class="sidebar-layout">
+    <Now/>
+    <Days history={store.history}/>
+  </div>
+}

@@ -1,0 +1,48 @@
+// Helpers for the page tests, whose clock starts at 9 am on Monday, 1 March 2027.
+import json
+import test_tabs { BrowserTab, css, open_tab }
+import ../rules/clock { day, hour }
+import ../rules/diary { Diary }
+import ../rules/helpers { timeline_of }
+import ../rules/supply { State }
+
+const start = 20_878 * day + 9 * hour
+
+// These 57 hours run from midnight on Saturday morning until the test starts.
+pub const weekend: List<(State, Int)> = [
+  (:grid, 6 * hour),            // Saturday, 12 am
+  (:no_power, 3 * hour),        // 6 am
+  (:unknown, 9 * hour),         // 9 am
+  (:generator, 9 * hour),       // 6 pm
+  (:grid, 15 * hour),           // Sunday, 3 am
+  (:no_power, 45),              // 6 pm
+  (:generator, 4 * hour + 30),  // 6:45 pm
+  (:both, 45),                  // 11:15 pm
+  (:grid, 9 * hour),            // Monday, 12 am
+]
+
+// Opens the page on a diary whose entries end just as the test starts.
+pub fn open_with(parts: [(State, Int)]) -> BrowserTab {
+  var diary = Diary()
+  for stretch in timeline_of(start - parts.sum(it => it.1), parts).stretches {
+    diary.fill_in(stretch, start)
+  }
+
+  tab = open_tab("/")
+  tab.store(:unsent, "diary", json.encode(diary))
+  tab
+}
+
+// Reads a bar back, as the class and the size of each piece in it, such as "grid 25%".
+pub fn pieces(tab: BrowserTab, bar: Str) -> List<Text> {
+  List.filled_by(tab.count(css("{bar} > *")), index => {
+    piece = css("{bar} > :nth-child({index + 1})")
+    kind = (tab.attribute(piece, "class") else "").cut_text("is-").1 else ""
+    size = (tab.attribute(piece, "style") else "").cut(':').1 else ""
+    "{kind} {size.replace(";", "").trim()}"
+  })
+}
+
+pub fn strip(tab: BrowserTab, date: Str) -> List<Text> {
+  pieces(tab, "[aria-label='{date}'] .strip")
+}
