@@ -1,0 +1,82 @@
+// What's typed into the form for missed time, and how that becomes an entry.
+import time
+import ./clock { Minute, date_of, day, hour, minute_at, time_of }
+import ./supply { State }
+import ./timeline { Stretch }
+
+// A date from longer ago than this is taken to be a slip.
+const longest_memory = 366 * day
+
+pub data Draft {
+  state: State?,
+  from_date: time.Date?,
+  from_time: time.TimeOfDay?,
+  to_date: time.Date?,
+  to_time: time.TimeOfDay?,
+  is_still_going: Bool = false,
+}
+
+pub table Problem | message: Str {
+  no_start        | "Give the day and time that it began."
+  no_end          | "Give the day and time that it ended."
+  in_the_future   | "That time hasn’t come yet."
+  too_long_ago    | "That’s more than a year ago. Check the date."
+  backwards       | "It has to end after it begins."
+  no_state        | "Choose what was on."
+}
+
+// Rough times for someone who didn't look at a clock. They're hours from midnight.
+pub table PartOfDay | label: Str  | from: Int | to: Int {
+  morning           | "Morning"   | 6         | 12
+  afternoon         | "Afternoon" | 12        | 18
+  evening           | "Evening"   | 18        | 23
+  night             | "Night"     | 23        | 30
+}
+
+// Starts from a stretch. If that's a gap, the choice of what was on is left to the person.
+pub fn Draft.new(stretch: Stretch, is_still_going: Bool = false) -> Draft {
+  Draft {
+    state: if stretch.state == :unknown { none } else { stretch.state },
+    from_date: date_of(stretch.from),
+    from_time: time_of(stretch.from),
+    to_date: date_of(stretch.to),
+    to_time: time_of(stretch.to),
+    is_still_going,
+  }
+}
+
+// The end moves by as many days as the start does.
+pub fn Draft.move_to(edit self, date: time.Date?) {
+  @to_date = match (@from_date, @to_date, date) {
+    (some(from), some(to), some(moved)) => moved.plus_days(time.days_between(from, to))
+    else => date
+  }
+
+  @from_date = date
+}
+
+pub fn Draft.choose(edit self, part: PartOfDay, now: Minute) {
+  midnight = (@from_date else date_of(now)).day_number() * day
+  from = Minute.of(midnight + part.from * hour) else return
+  end = Minute.of(midnight + part.to * hour) else return
+  to = if from < now { min(end, now) } else { end }
+  self = Draft(Stretch { from, to, state: @state else :unknown })
+}
+
+pub fn Draft.entry(self, now: Minute) -> Stretch {
+  claim if succeeds { result.to <= now and @state == result.state }
+
+  from = minute_typed(@from_date, @from_time) else fail Problem.no_start
+  to = if @is_still_going { now } else { minute_typed(@to_date, @to_time) else fail Problem.no_end }
+  if from > now or to > now { fail Problem.in_the_future }
+  if from < now - longest_memory { fail Problem.too_long_ago }
+  if to <= from { fail Problem.backwards }
+  Stretch { from, to, state: @state else fail Problem.no_state, is_rough: true }
+}
+
+pub fn Draft.problem(self, now: Minute) -> Problem? {
+  _ = @entry(now) catch problem { return problem }
+  none
+}
+
+fn minute_typed(date: time.Date?, at: time.TimeOfDay?) -> Minute? { minute_at(try date, try at) }

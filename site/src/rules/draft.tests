@@ -1,0 +1,35 @@
+import ./helpers { noon }
+
+fn from_memory(from: Minute, to: Minute) -> Stretch {
+  Stretch { from, to, state: :grid, is_rough: true }
+}
+
+fn last_hour() -> Draft { Draft(from_memory(noon - 60, noon)) }
+
+test "each mistake has its own problem" {
+  expect last_hour().entry(noon) == from_memory(noon - 60, noon)
+  expect last_hour().problem(noon - 1) == Problem.in_the_future
+  expect last_hour().problem(noon + 366 * day) == Problem.too_long_ago
+  expect Draft { ..last_hour(), state: none }.problem(noon) == Problem.no_state
+  expect Draft { ..last_hour(), from_time: none }.problem(noon) == Problem.no_start
+  expect Draft { ..last_hour(), to_date: none }.problem(noon) == Problem.no_end
+  expect Draft { ..last_hour(), to_time: time_of(noon - 60) }.problem(noon) == Problem.backwards
+}
+
+test "what's still going ends now, whatever end was typed" {
+  draft = Draft { ..last_hour(), to_date: none, is_still_going: true }
+  expect draft.entry(noon + 7) == from_memory(noon - 60, noon + 7)
+}
+
+test "a night runs into the next day, even when it's moved" {
+  var draft = last_hour()
+  draft.choose(:night, noon)
+  draft.move_to(date_of(noon - 2 * day))
+  expect draft.entry(noon) == from_memory(noon - 37 * hour, noon - 30 * hour)
+}
+
+test "a part of the day that isn't over stops at now" {
+  var draft = last_hour()
+  draft.choose(:afternoon, noon + 90)
+  expect draft.entry(noon + 90) == from_memory(noon, noon + 90)
+}
