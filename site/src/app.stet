@@ -1,4 +1,5 @@
 import icons { Icon }
+import widgets/toasts
 import widgets/tooltips
 import ./store
 import ./views/diary_screen { DiaryScreen }
@@ -19,6 +20,7 @@ view Page() {
       }
       <DiaryScreen/>
     </main>
+    <toasts.ToastList/>
     <tooltips.Tooltips/>
   </div>
 }

@@ -4,6 +4,7 @@ import extra/undo
 import ./rules/clock { Minute }
 import ./rules/diary { Diary }
 import ./rules/supply { Switch }
+import ./rules/timeline { Stretch }
 import ./wall_clock
 
 var versions = undo.History<Diary>.new(max_steps: 50)
@@ -43,3 +44,14 @@ pub fn vouch() { change((it, now) => it.vouch(now)) }
 pub fn backdate(minutes: Size) {
   change((it, now) => if it.backdated(minutes, now) is some(earlier) { it.fill_in(earlier, now) })
 }
+
+// An entry that's still going carries on as if it had been tapped.
+pub fn fill_in(entry: Stretch, is_still_going: Bool, replacing: Stretch?) {
+  change((it, now) => {
+    if replacing is some(earlier) { it.erase(earlier, now) }
+    it.fill_in(entry, now)
+    if is_still_going { it.tap(entry.state, entry.to) }
+  })
+}
+
+pub fn erase(entry: Stretch) { change((it, now) => it.erase(entry, now)) }

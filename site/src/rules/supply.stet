@@ -12,7 +12,7 @@ pub table Supply | label: Str {
 // too. That burns fuel, so it counts as generator time, but it's no part of a power cut.
 pub table State | supply: Supply | label: Str {
   grid          | :grid          | "Grid"
-  both          | :generator     | "Generator, with the grid on"
+  both          | :generator     | "Generator and grid"
   generator     | :generator     | "Generator"
   no_power      | :no_power      | "No power"
   unknown       | :unknown       | "Unknown"

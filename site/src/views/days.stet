@@ -1,27 +1,43 @@
 // The diary drawn as a strip for each day.
+import icons { Icon }
 import ../rules/timeline { Stretch, Timeline }
 import ../rules/words
+import ./editor
 import ./legend { Legend }
 import ./week { Week, percent_of_day }
 
 pub view Days(history: Timeline) {
+  // A gap is filled in a day at a time, but an entry that crosses midnight is changed whole.
+  fn open(piece: Stretch) {
+    entry =
+      history.stretches.first_where(it => it.state != :unknown and it.from <= piece.from < it.to)
+    editor.open(entry else piece)
+  }
+
   <section class="card stack days">
     <Week title="Day by day" history={history}>
       view strip(part) {
         <div class="strip">
           for piece in part.stretches key piece.from {
-            <span
+            <button
               class="is-{piece.state.name}"
               style.width="{percent_of_day(piece.length())}%"
-              role="img"
+              tabindex="-1"
               aria-label={describe(piece)}
               data-tip={describe(piece)}
-            ></span>
+              on.click={open(piece)}
+            ></button>
           }
         </div>
       }
     </Week>
     <Legend/>
+    <footer class="row">
+      <button on.click={editor.open_on_last_hour()}>
+        <Icon name={icons.plus}/>"Fill in missed time"
+      </button>
+      <small class="muted">"Or tap any part of a day. Rough times are fine."</small>
+    </footer>
   </section>
 }
 

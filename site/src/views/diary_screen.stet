@@ -1,5 +1,6 @@
 import ../store
 import ./days { Days }
+import ./editor { Editor }
 import ./now { Now }
 
 pub view DiaryScreen() {
@@ -7,4 +8,5 @@ pub view DiaryScreen() {
     <Now/>
     <Days history={store.history}/>
   </div>
+  <Editor/>
 }

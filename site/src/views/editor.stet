@@ -1,0 +1,123 @@
+// The dialog for filling in missed time, and for changing an entry.
+import widgets/dialog
+import widgets/toasts
+import ../rules/clock { hour }
+import ../rules/draft { Draft, PartOfDay }
+import ../rules/supply { State }
+import ../rules/timeline { Stretch }
+import ../rules/totals { totals_of }
+import ../rules/words
+import ../store
+import ../wall_clock
+
+const choices: [State; 4] = [:grid, :generator, :no_power, :both]
+
+// The entry or the gap that the dialog is open on.
+var opened: Stretch? = none
+
+pub fn open(stretch: Stretch) { @opened = stretch }
+
+pub fn open_on_last_hour() {
+  to = max(hour, wall_clock.refresh())
+  open(Stretch { from: to - hour, to, state: :unknown })
+}
+
+pub view Editor() {
+  if @opened is some(stretch) {
+    <dialog.AlertDialog aria-labelledby="editor-title" on.close={@opened = none}>
+      <Form original={stretch}/>
+    </dialog.AlertDialog>
+  }
+}
+
+view Form(original: Stretch) {
+  var typed = Draft(original, is_still_going: store.diary.is_running(original, wall_clock.now))
+  var has_tried = false
+
+  live replacing = if original.state == :unknown { none } else { some(original) }
+
+  fn save() {
+    @has_tried = true
+    entry = @typed.entry(wall_clock.refresh()) catch _ { return }
+    store.fill_in(entry, @typed.is_still_going, @replacing)
+    toasts.show("Saved: {entry.state.label}, {words.length(entry.length())}.", kind: :success)
+    @opened = none
+  }
+
+  fn erase() {
+    store.erase(original)
+    toasts.show("Erased. That time is now unknown.")
+    @opened = none
+  }
+
+  <form on.submit={save()}>
+    <h2 id="editor-title">
+      if @replacing is none { "Fill in missed time" } else { "Change this entry" }
+    </h2>
+    <StateField state={edit @typed.state}/>
+    <TimeFields typed={edit @typed}/>
+    if @typed.problem(wall_clock.now) is some(problem) {
+      if @has_tried { <p class="alert danger" role="alert">{problem.message}</p> }
+    } else {
+      <Preview typed={@typed} replacing={@replacing}/>
+    }
+    <footer>
+      if @replacing is not none {
+        <button type="button" class="ghost erase" on.click={erase()}>"Erase"</button>
+      }
+      <button type="button" on.click={@opened = none}>"Cancel"</button>
+      <button class="primary">"Save"</button>
+    </footer>
+  </form>
+}
+
+view StateField(edit state: State?) {
+  <div class="choices" role="radiogroup" aria-label="What was on?">
+    for choice in choices {
+      <label>
+        <input type="radio" name="state" checked={@state == choice} on.change={@state = choice}/>
+        <span><i class="swatch is-{choice.name}"></i>{choice.label}</span>
+      </label>
+    }
+  </div>
+}
+
+view TimeFields(edit typed: Draft) {
+  <div class="pair">
+    <label>
+      "Day it began"
+      <input type="date" value={@typed.from_date} on.input={@typed.move_to(value)}/>
+    </label>
+    <label>"From about" <input type="time" value={edit @typed.from_time}/></label>
+  </div>
+  <div class="parts" role="group" aria-label="Rough times">
+    for part in PartOfDay.all {
+      <button type="button" class="small" on.click={@typed.choose(part, wall_clock.now)}>
+        {part.label}
+      </button>
+    }
+  </div>
+  if not @typed.is_still_going {
+    <div class="pair">
+      <label>"Day it ended" <input type="date" value={edit @typed.to_date}/></label>
+      <label>"Until about" <input type="time" value={edit @typed.to_time}/></label>
+    </div>
+  }
+  <label><input type="checkbox" checked={edit @typed.is_still_going}/>"It’s still like this"</label>
+}
+
+view Preview(typed: Draft, replacing: Stretch?) {
+  entry = typed.entry(wall_clock.now) catch _ { return }
+  lost = written_over(entry, replacing)
+
+  <p class="alert preview" class.warning={lost > 0} role="status">
+    "That’s {words.length(entry.length())}."
+    if lost > 0 { " It writes over {words.length(lost)} of other entries." }
+  </p>
+}
+
+fn written_over(entry: Stretch, replacing: Stretch?) -> Int {
+  var others = copy store.diary
+  if replacing is some(earlier) { others.erase(earlier, wall_clock.now) }
+  totals_of(others.history(wall_clock.now).window(entry.from, entry.to)).known()
+}

@@ -1,0 +1,77 @@
+import test_tabs { css, open_tab, role, wait }
+import ./pages { open_with, strip, weekend }
+
+with test_tabs
+
+test "a gap is filled in by tapping it" {
+  tab = open_with(weekend)
+  tab.click("Unknown, 9:00 am to 6:00 pm")
+  tab.click(role(:radio, "Grid"))
+  expect tab.texts(css(".preview")) == ["That’s 9 h."]
+  tab.type("Until about", "21:00")
+  expect tab.texts(css(".preview")) == ["That’s 12 h. It writes over 3 h of other entries."]
+  tab.click("Save")
+  expect strip(tab, "Sat 27 Feb") == ["grid 25%", "no_power 12.5%", "grid 50%", "generator 12.5%"]
+}
+
+test "a part of a day is filled in without typing a time" {
+  tab = open_tab("/")
+  tab.click("Fill in missed time")
+  tab.click(role(:radio, "Generator"))
+  tab.type("Day it began", "2027-02-26")
+  tab.click("Afternoon")
+  tab.click("Save")
+  expect strip(tab, "Fri 26 Feb") == ["unknown 50%", "generator 25%", "unknown 25%"]
+}
+
+test "a mistake is explained, and a form that's left saves nothing and starts afresh" {
+  tab = open_tab("/")
+  tab.click("Fill in missed time")
+  tab.click("Save")
+  expect tab.texts(css("dialog .alert")) == ["Choose what was on."]
+  tab.click(role(:radio, "No power"))
+  tab.type("Until about", "09:01")
+  tab.click("Save")
+  expect tab.texts(css("dialog .alert")) == ["That time hasn’t come yet."]
+  tab.type("Day it began", "")
+  expect tab.texts(css("dialog .alert")) == ["Give the day and time that it began."]
+  tab.press("escape")
+  expect tab.is_disabled("Undo")
+  tab.click("Fill in missed time")
+  expect tab.value("Until about") == "09:00" and not tab.is_checked(role(:radio, "No power"))
+}
+
+test "an entry that's shortened leaves unknown time, on both sides of midnight" {
+  tab = open_with(weekend)
+  tab.click("Generator, 12:00 am to 3:00 am")
+  tab.type("Day it ended", "2027-02-27")
+  tab.type("Until about", "21:00")
+  expect tab.texts(css(".preview")) == ["That’s 3 h."]
+  tab.click("Save")
+  expect strip(tab, "Sat 27 Feb")[3..] == ["generator 12.5%", "unknown 12.5%"]
+  expect strip(tab, "Sun 28 Feb")[0] == "unknown 12.5%"
+}
+
+test "an erased entry comes back with Undo" {
+  tab = open_with(weekend)
+  tab.click("No power, 6:00 am to 9:00 am")
+  tab.click("Erase")
+  expect strip(tab, "Sat 27 Feb") == ["grid 25%", "unknown 50%", "generator 25%"]
+  tab.click("Undo")
+  expect strip(tab, "Sat 27 Feb")[1] == "no_power 12.5%"
+}
+
+test "the running entry can be changed, however long the form is open, and goes on running" {
+  tab = open_tab("/")
+  tab.click("Light off")
+  wait(1h)
+  tab.click("No power, 9:00 am to 10:00 am")
+  tab.click(role(:radio, "Generator"))
+  wait(2h)
+  tab.click("Save")
+  wait(3h)
+
+  // What was filled in is rough, so it stays apart from what's been recorded since.
+  expect strip(tab, "Mon 1 Mar") == ["unknown 37.5%", "generator 12.5%", "generator 12.5%"]
+  expect tab.is_visible("On the generator")
+}
