@@ -1,6 +1,7 @@
 import ../store
 import ./days { Days }
 import ./editor { Editor }
+import ./entries { Entries }
 import ./now { Now }
 
 pub view DiaryScreen() {
@@ -8,5 +9,6 @@ pub view DiaryScreen() {
     <Now/>
     <Days history={store.history}/>
   </div>
+  if not store.history.stretches.is_empty() { <Entries history={store.history}/> }
   <Editor/>
 }

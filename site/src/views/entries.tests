@@ -1,0 +1,20 @@
+import test_tabs { css, role }
+import ./pages { open_with }
+
+with test_tabs
+
+test "entries and gaps are listed newest first, and a gap can be filled in from there" {
+  tab = open_with([(:generator, 100), (:unknown, 455), (:grid, 45)])
+  expect tab.texts(css(".entries tbody tr > :nth-child(2)")) == [
+    "Mon 1 Mar, 8:15 am to 9:00 am",
+    "Mon 1 Mar, 12:40 am to 8:15 am",
+    "Sun 28 Feb, 11:00 pm to Mon 1 Mar, 12:40 am",
+  ]
+  expect tab.texts(css(".entries tbody tr > :nth-child(3)"))
+    == ["45 min", "7 h 35 min", "1 h 40 min"]
+  tab.click("Fill in Mon 1 Mar, 12:40 am")
+  tab.click(role(:radio, "No power"))
+  tab.click("Save")
+  expect tab.texts(css(".entries tbody tr > :nth-child(1)"))
+    == ["Grid", "No power rough", "Generator"]
+}
