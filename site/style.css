@@ -77,3 +77,9 @@ html, body {
 /* A day from midnight to midnight. What's left bare at its end hasn't happened yet. */
 .strip { display: flex; height: 2.25rem; overflow: hidden; border-radius: 6px; background: var(--muted); }
 .strip > * { flex: none; }
+
+/* Each figure has a name, a large number and a remark. */
+dl.figures { display: grid; grid-template-columns: repeat(auto-fit, minmax(8rem, 1fr)); gap: 1rem 0.75rem; margin: 0; }
+.figures > div { display: block; }
+.figures :is(dt, dd) { margin: 0; color: var(--muted-foreground); font-size: 0.85rem; }
+.figures dt + dd { color: var(--foreground); font-size: clamp(1.25rem, 2.4vw, 1.75rem); font-weight: 700; line-height: 1.3; }

@@ -6,3 +6,9 @@ h1 { display: flex; margin: 0 auto 0 0; font-size: clamp(0.9rem, 3.6vw, 1.4rem);
 h1 span { padding: 0.35em 0.5em; }
 h1 .on { border-radius: 0.5em 0 0 0.5em; background: var(--grid); color: #2b2100; }
 h1 .off { border-radius: 0 0.5em 0.5em 0; background: #222a52; color: white; }
+
+.page :global([role="tab"]) { font-size: 1rem; }
+
+@media (max-width: 40rem) {
+  .page :global([role="tab"]) { flex: 1; justify-content: center; }
+}

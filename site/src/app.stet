@@ -1,8 +1,17 @@
 import icons { Icon }
+import widgets/tabs
 import widgets/toasts
 import widgets/tooltips
 import ./store
 import ./views/diary_screen { DiaryScreen }
+import ./views/pattern_screen { PatternScreen }
+
+table Screen | label: Str {
+  diary      | "Diary"
+  pattern    | "Pattern"
+}
+
+var screen = Screen.diary
 
 view Page() {
   <div class="page">
@@ -18,9 +27,27 @@ view Page() {
           "The diary that was saved on this device can’t be read. Your next tap starts a new one."
         </p>
       }
-      <DiaryScreen/>
+      <Screens/>
     </main>
     <toasts.ToastList/>
     <tooltips.Tooltips/>
   </div>
+}
+
+view Screens() {
+  <tabs.Tabs
+    id="screens"
+    aria-label="Screens"
+    items={Screen.all}
+    selected={@screen}
+    on.select={@screen = value}
+  >
+    view label(tab) { {tab.label} }
+  </tabs.Tabs>
+  <tabs.Panel id="screens" class="stack panel">
+    match @screen {
+      :diary => <DiaryScreen/>
+      :pattern => <PatternScreen/>
+    }
+  </tabs.Panel>
 }
