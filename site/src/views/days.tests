@@ -1,5 +1,5 @@
-import test_tabs { css, open_tab, wait }
-import ./pages { open_with, strip, weekend }
+import test_tabs { open_tab }
+import ./pages { come_back_after, open_with, strip, weekend }
 
 with test_tabs
 
@@ -14,11 +14,11 @@ test "each day's strip has its stretches, cut at midnight, and today's stops at 
 }
 
 test "a forgotten tap is drawn as unknown, and not as a cut" {
-  tab = open_tab("/")
+  var tab = open_tab("/")
   tab.click("Light off")
-  wait(6h)
+  tab = come_back_after(tab, 6h)
   expect strip(tab, "Mon 1 Mar") == ["unknown 37.5%", "no_power 25%"]
-  wait(15h)
+  tab = come_back_after(tab, 15h)
   expect strip(tab, "Mon 1 Mar") == ["unknown 100%"]
   expect strip(tab, "Tue 2 Mar") == ["unknown 25%"]
 }

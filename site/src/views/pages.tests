@@ -1,6 +1,6 @@
 // Helpers for the page tests, whose clock starts at 9 am on Monday, 1 March 2027.
 import json
-import test_tabs { BrowserTab, css, open_tab }
+import test_tabs { BrowserTab, css, open_tab, wait }
 import ../rules/clock { day, hour }
 import ../rules/diary { Diary }
 import ../rules/helpers { timeline_of }
@@ -31,6 +31,12 @@ pub fn open_with(parts: [(State, Int)]) -> BrowserTab {
   tab = open_tab("/")
   tab.store(:unsent, "diary", json.encode(diary))
   tab
+}
+
+pub fn come_back_after(tab: BrowserTab, time: Duration) -> BrowserTab {
+  tab.close()
+  wait(time)
+  open_tab("/")
 }
 
 // Reads a bar back, as the class and the size of each piece in it, such as "grid 25%".

@@ -1,0 +1,38 @@
+import test_tabs { css }
+import ./pages { open_with, pieces, weekend }
+
+with test_tabs
+
+fn box(row: Int, hour: Int) -> Text { "[data-row='{row}'] [data-hour='{hour}']" }
+
+test "each box is divided as its hour was" {
+  tab = open_with(weekend)
+  tab.click("Pattern")
+  expect pieces(tab, box(7, 18)) == ["generator 15", "no_power 45"]
+  expect pieces(tab, box(6, 12)) == ["unknown 60"]
+  expect pieces(tab, box(0, 7)) == ["grid 120", "no_power 60"]
+  expect pieces(tab, box(1, 9)) == []
+}
+
+test "a box is read by a tap or by the arrow keys, which stop at the edges" {
+  tab = open_with(weekend)
+  tab.click("Pattern")
+  tab.click(css(box(7, 18)))
+  expect tab.texts(css(".reading > *"))
+    == ["Sundays, 6 pm to 7 pm", "Grid 0%", "Generator 25%", "No power 75%", "Unknown 0%"]
+  for key in ["down", "up", "left"] { tab.press_in(css(".hours"), key) }
+  expect tab.texts(css(".reading > *"))
+    == ["Saturdays, 5 pm to 6 pm", "Grid 0%", "Generator 0%", "No power 0%", "Unknown 100%"]
+  tab.press_in(css(".hours"), "up")
+  expect tab.is_visible("This hour isn’t in the period.")
+}
+
+test "each weekday has its own totals" {
+  tab = open_with(weekend)
+  tab.click("Pattern")
+  expect tab.texts(css(".weekdays tbody tr > *"))[..5] == ["Mon", "9 h", "0 min", "0 min", "0 min"]
+  expect tab.texts(css(".weekdays tbody tr > *"))[25..] == [
+    "Sat", "6 h", "6 h", "3 h", "9 h",
+    "Sun", "15 h", "8 h 15 min", "45 min", "0 min",
+  ]
+}
