@@ -2,13 +2,17 @@ import icons { Icon }
 import widgets/tabs
 import widgets/toasts
 import widgets/tooltips
+import ./shown
 import ./store
+import ./views/battery_screen { BatteryScreen }
 import ./views/diary_screen { DiaryScreen }
+import ./views/guest { GuestBanner }
 import ./views/pattern_screen { PatternScreen }
 
 table Screen | label: Str {
   diary      | "Diary"
   pattern    | "Pattern"
+  battery    | "Battery"
 }
 
 var screen = Screen.diary
@@ -17,9 +21,7 @@ view Page() {
   <div class="page">
     <header class="masthead">
       <h1><span class="on">"Light On,"</span>" "<span class="off">"Light Off"</span></h1>
-      <button class="ghost" disabled={not store.can_undo} on.click={store.undo_last()}>
-        <Icon name={icons.undo_2}/>"Undo"
-      </button>
+      if shown.guest is none { <Toolbar/> }
     </header>
     <main class="stack">
       if store.is_unreadable {
@@ -27,11 +29,18 @@ view Page() {
           "The diary that was saved on this device can’t be read. Your next tap starts a new one."
         </p>
       }
+      if shown.guest is some(guest) { <GuestBanner guest={guest}/> }
       <Screens/>
     </main>
     <toasts.ToastList/>
     <tooltips.Tooltips/>
   </div>
+}
+
+view Toolbar() {
+  <button class="ghost" disabled={not store.can_undo} on.click={store.undo_last()}>
+    <Icon name={icons.undo_2}/>"Undo"
+  </button>
 }
 
 view Screens() {
@@ -48,6 +57,7 @@ view Screens() {
     match @screen {
       :diary => <DiaryScreen/>
       :pattern => <PatternScreen/>
+      :battery => <BatteryScreen/>
     }
   </tabs.Panel>
 }

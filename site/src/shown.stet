@@ -1,6 +1,10 @@
-// The part of the history that the pattern and the replay are about.
+// Whose diary the page shows, and which part of it the pattern and the replay are about.
+import router
 import ./rules/clock { end_of_time, week }
+import ./rules/example { example_until }
+import ./rules/timeline { Timeline }
 import ./store
+import ./wall_clock
 
 pub table Period | label: Str    | minutes: Size {
   week           | "7 days"      | week
@@ -8,9 +12,18 @@ pub table Period | label: Str    | minutes: Size {
   everything     | "Whole diary" | end_of_time
 }
 
+// A diary that came from the address, and can only be read.
+pub data Guest { title: Text, history: Timeline }
+
 pub var period = Period.everything
 
-pub live whole = store.history
+pub live guest: Guest? = if router.fragment() == "example" {
+  Guest { title: "This is a made-up example.", history: example_until(wall_clock.now) }
+} else {
+  none
+}
+
+pub live whole = @guest?.history else store.history
 pub live history = @whole.between(max(@whole.from, @whole.to - @period.minutes), @whole.to)
 
 pub fn choose(chosen: Period) { @period = chosen }

@@ -5,12 +5,17 @@ pub type Watts = Int where 1 <= it <= 100_000, "Enter from 1 to 100,000 watts."
 pub type WattHours = Int where 1 <= it <= 1_000_000
 pub type Naira = Int where 0 <= it <= 1_000_000, "Enter from 0 to 1,000,000 naira."
 
+pub type KilowattHours = Decimal(2)
+pub type OtherSize = KilowattHours where 0.01 <= it <= 1000.00, "Enter from 0.01 to 1,000 kWh."
+
+const usual_sizes: List<WattHours> = [1000, 2000, 3500, 5000, 7500, 10_000, 15_000]
+
 pub const inverter_efficiency_percent = 90
 
 // A battery wears out quickly if it's run flat, so only part of its rated size is used.
-pub table Chemistry | label: Str            | usable_percent: Size {
-  lithium           | "Lithium"             | 90
-  lead_acid         | "Tubular (lead-acid)" | 50
+pub table Chemistry | label: Str  | usable_percent: Size {
+  lithium           | "Lithium"   | 90
+  lead_acid         | "Lead-acid" | 50
 }
 
 pub data Setup {
@@ -20,9 +25,18 @@ pub data Setup {
   fuel_cost_an_hour: Naira = 1000,
   charges_from_generator: Bool = false,
   runs_in_every_cut: Bool = true,
+  other_size: OtherSize? = none,
 }
 
 pub Setup is Json
+
+// The batteries to try, from the smallest up.
+pub fn Setup.sizes(self) -> List<WattHours> {
+  var sizes = usual_sizes
+  if @other_size is some(other) and not sizes.has(other.units * 10) { sizes.push(other.units * 10) }
+  sizes.sort()
+  sizes
+}
 
 // What the battery gives up to carry the load, in watts, with the inverter's losses.
 pub fn Setup.draw(self) -> Int { (@load * 100).ceil_div(inverter_efficiency_percent) }

@@ -55,7 +55,15 @@ pub fn percent(part: Int, whole: Int) -> Text {
   }
 }
 
+pub fn kilowatt_hours(watt_hours: Int) -> Text {
+  decimals = if watt_hours % 1000 == 0 { 0 } else if watt_hours % 100 == 0 { 1 } else { 2 }
+  "{(F64(watt_hours) / 1000.0).to_fixed(decimals)} kWh"
+}
+
+pub fn naira(amount: Int) -> Text { "₦{amount.with_commas()}" }
+
 expect [0, 59, 60, 61, 60_000].map(length) == ["0 min", "59 min", "1 h", "1 h 1 min", "1,000 h"]
 expect [0, 11, 12, 13, 24].map(hour_of_day) == ["12 am", "11 am", "12 pm", "1 pm", "12 am"]
 expect time_beside(5, 1439) == "12:05 am" and time_beside(725, 1440) == "Thu 1 Jan, 12:05 pm"
 expect [0, 1, 125, 999, 1000].map(it => percent(it, 1000)) == ["0%", "<1%", "13%", ">99%", "100%"]
+expect [1000, 2500, 5120, 10_000].map(kilowatt_hours) == ["1 kWh", "2.5 kWh", "5.12 kWh", "10 kWh"]

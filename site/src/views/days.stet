@@ -6,7 +6,7 @@ import ./editor
 import ./legend { Legend }
 import ./week { Week, percent_of_day }
 
-pub view Days(history: Timeline) {
+pub view Days(history: Timeline, can_edit: Bool) {
   // A gap is filled in a day at a time, but an entry that crosses midnight is changed whole.
   fn open(piece: Stretch) {
     entry =
@@ -23,6 +23,7 @@ pub view Days(history: Timeline) {
               class="is-{piece.state.name}"
               style.width="{percent_of_day(piece.length())}%"
               tabindex="-1"
+              disabled={not can_edit}
               aria-label={describe(piece)}
               data-tip={describe(piece)}
               on.click={open(piece)}
@@ -32,12 +33,14 @@ pub view Days(history: Timeline) {
       }
     </Week>
     <Legend/>
-    <footer class="row">
-      <button on.click={editor.open_on_last_hour()}>
-        <Icon name={icons.plus}/>"Fill in missed time"
-      </button>
-      <small class="muted">"Or tap any part of a day. Rough times are fine."</small>
-    </footer>
+    if can_edit {
+      <footer class="row">
+        <button on.click={editor.open_on_last_hour()}>
+          <Icon name={icons.plus}/>"Fill in missed time"
+        </button>
+        <small class="muted">"Or tap any part of a day. Rough times are fine."</small>
+      </footer>
+    }
   </section>
 }
 

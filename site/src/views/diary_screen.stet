@@ -1,14 +1,40 @@
-import ../store
+import ../shown
 import ./days { Days }
 import ./editor { Editor }
 import ./entries { Entries }
 import ./now { Now }
 
 pub view DiaryScreen() {
-  <div class="sidebar-layout">
-    <Now/>
-    <Days history={store.history}/>
+  live is_mine = shown.guest is none
+
+  <div class.sidebar-layout={@is_mine}>
+    if @is_mine { <Now/> }
+    <Days history={shown.whole} can_edit={@is_mine}/>
   </div>
-  if not store.history.stretches.is_empty() { <Entries history={store.history}/> }
-  <Editor/>
+  if shown.whole.stretches.is_empty() {
+    <Welcome/>
+  } else {
+    <Entries history={shown.whole} can_edit={@is_mine}/>
+  }
+  if @is_mine { <Editor/> }
+}
+
+view Welcome() {
+  <section class="card stack">
+    <h2>"Before you buy a battery, keep a diary"</h2>
+    <ol class="steps">
+      <li>
+        <b>"Tap at each change"</b>
+        "When the light goes or comes, and when the generator starts or stops."
+      </li>
+      <li>
+        <b>"Keep it up for a week or two"</b>
+        "Fill in what you miss roughly. What you don’t know stays unknown."
+      </li>
+      <li>
+        <b>"See what a battery would do"</b>
+        "Your own power cuts are replayed against batteries of each size."
+      </li>
+    </ol>
+  </section>
 }

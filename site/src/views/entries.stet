@@ -10,14 +10,14 @@ data Row { stretch: Stretch, minutes: Int }
 
 pub Row is fields.Fields
 
-pub view Entries(history: Timeline) {
+pub view Entries(history: Timeline, can_edit: Bool) {
   live rows = history.stretches.map(stretch => Row { stretch, minutes: stretch.length() })
   live columns = [
     data_table.column("stretch.state", "What was on"),
     data_table.column("stretch.from", "When", cell_class: "wrap"),
     data_table.column("minutes", "Length"),
     data_table.actions_column("Change"),
-  ]
+  ].filter(column => can_edit or not column.is_actions)
 
   live table =
     data_table.table(@rows, row => "{row.stretch.from}", @columns, default_sort: "-stretch.from")

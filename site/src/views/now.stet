@@ -29,6 +29,12 @@ pub view Now() {
         <Status state={@state}/>
         <Switches state={@state}/>
         if @state != :unknown { <Corrections/> }
+        if store.diary.is_empty() {
+          <p class="muted">
+            "A diary of power cuts shows what a battery would save you. "
+            <a href="#example">"See an example"</a>
+          </p>
+        }
       }
     </div>
   </section>

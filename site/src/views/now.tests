@@ -1,5 +1,5 @@
-// A test's clock starts at 9 am on Monday, 1 March 2027.
-import test_tabs { BrowserTab, css, open_blank_tab, open_tab, role, wait }
+import test_tabs { BrowserTab, css, open_blank_tab, open_tab, wait }
+import ./pages { come_back_after }
 
 with test_tabs
 
@@ -51,11 +51,11 @@ test "a late tap is moved back, as far as there's room" {
 }
 
 test "after twelve hours the page asks, and a yes keeps the time" {
-  tab = open_tab("/")
+  var tab = open_tab("/")
   tab.click("Light off")
-  wait(12h)
+  tab = come_back_after(tab, 12h)
   expect status(tab) == ["Light is off", "Since 9:00 am · 12 h"]
-  wait(4h)
+  tab = come_back_after(tab, 4h)
   expect status(tab)[1] == "Your last tap said “Light is off”, on Mon 1 Mar, 9:00 am."
   tab.click("No, or I’m not sure")
   expect status(tab)[0] == "What’s on right now?"

@@ -23,6 +23,7 @@ pub view Report(title: Str, children: view()) {
     <div class="card empty">
       <h3>"Nothing is recorded for this period"</h3>
       <p>"Tap the diary’s buttons whenever the power changes, and this will fill in as you go."</p>
+      <a class="button" href="#example">"See an example"</a>
     </div>
   } else {
     children()

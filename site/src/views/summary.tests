@@ -1,5 +1,5 @@
-import test_tabs { css, open_tab, wait }
-import ./pages { open_with, pieces, weekend }
+import test_tabs { css, open_tab }
+import ./pages { come_back_after, open_with, pieces, weekend }
 
 with test_tabs
 
@@ -22,9 +22,9 @@ test "the totals, the daily figures and the cuts are those worked out by hand" {
 }
 
 test "a forgotten tap isn't a cut until it's vouched for" {
-  tab = open_with([(:grid, 60)])
+  var tab = open_with([(:grid, 60)])
   tab.click("Light off")
-  wait(13h)
+  tab = come_back_after(tab, 13h)
   tab.click("Pattern")
   expect tab.texts(css(".totals dt + dd")) == ["1 h", "0 min", "0 min", "13 h"]
   expect tab.texts(css(".facts dt + dd")) == ["–", "0"]

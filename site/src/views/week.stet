@@ -9,12 +9,12 @@ import ./legend { HourAxis }
 pub view Week(title: Str, history: Timeline, strip: view(Timeline)) {
   var weeks_back = 0
 
-  live today = start_of_day(history.to)
-  live most_weeks_back = (@today - start_of_day(history.from)) / week
+  live newest_day = start_of_day(max(history.from, history.to - 1))
+  live most_weeks_back = (@newest_day - start_of_day(history.from)) / week
 
   // The history may have become shorter since the person went back.
   live shown_week = min(@weeks_back, @most_weeks_back)
-  live last_day = @today - @shown_week * week
+  live last_day = @newest_day - @shown_week * week
   live first_day = max(0, @last_day - 6 * day)
 
   <header>

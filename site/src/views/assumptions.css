@@ -1,0 +1,9 @@
+.assumptions { --gap: 0.75rem; }
+.fields { display: grid; grid-template-columns: repeat(2, minmax(0, 1fr)); gap: 0.75rem; align-items: end; }
+.fields :is(input, select) { width: 100%; min-width: 0; }
+.households { --gap: 0.3rem; }
+.households button { flex: auto; padding-inline: 0.4rem; font-size: 0.8rem; }
+
+@media (min-width: 56rem) {
+  .assumptions { order: -1; }
+}

@@ -1,0 +1,111 @@
+// What a battery of each size would have saved.
+import ../rules/clock { week }
+import ../rules/replay { Replay, best_fit, replay_with }
+import ../rules/setup { WattHours }
+import ../rules/totals { Totals, minutes_in, totals_of }
+import ../rules/words
+import ../shown
+import ./assumptions { Assumptions }
+import ./report { Report }
+
+pub view BatteryScreen() {
+  var picked: WattHours? = none
+
+  live counted = totals_of(shown.history)
+  live replays =
+    assumptions.setup.sizes().map(size => replay_with(size, assumptions.setup, shown.history))
+  live best = best_fit(@replays)
+  live chosen = @replays.first_where(it => it.size == @picked)
+    else @replays.first_where(it => it.size == @best)
+    else @replays[0]
+
+  <Report title="What a battery would have saved">
+    if @counted.known() < week {
+      <p class="alert warning">
+        "Only {words.length(@counted.known())} is known. Record a week or more before you rely on this."
+      </p>
+    }
+    <div class="sidebar-layout">
+      <section class="card stack">
+        <hgroup>
+          <h2>"Generator hours saved"</h2>
+          <p class="verdict">{verdict(@counted.generator, @best)}</p>
+        </hgroup>
+        <div class="sizes">
+          for replay in @replays key replay.size {
+            <SizeBar
+              replay={replay}
+              generator={@counted.generator}
+              is_best={replay.size == @best}
+              aria-pressed={replay.size == @chosen.size}
+              on.click={@picked = replay.size}
+            />
+          }
+        </div>
+      </section>
+      <Assumptions/>
+    </div>
+    <section class="card stack outcome">
+      <h2>"With a {words.kilowatt_hours(@chosen.size)} battery"</h2>
+      <Outcome replay={@chosen} counted={@counted}/>
+    </section>
+  </Report>
+}
+
+fn verdict(generator: Int, best: WattHours?) -> Text {
+  if generator == 0 {
+    return "The generator didn’t run in this period, so there’s nothing to save."
+  }
+
+  ran = "The generator ran for {words.length(generator)}."
+  size = best else return "{ran} No battery here would have saved any of that."
+  "{ran} A {words.kilowatt_hours(size)} battery is the smallest here that saves at least 90% of what the best one does."
+}
+
+view SizeBar(replay: Replay, generator: Int, is_best: Bool, ...button) {
+  live saved = replay.saved()
+
+  <button class="plain size" data-size={replay.size} ...>
+    <span class="name">
+      <b>{words.kilowatt_hours(replay.size)}</b>
+      if is_best { <span class="badge success">"Best fit"</span> }
+    </span>
+    <span class="strip">
+      <span class="is-battery" style.flex-grow={@saved}></span>
+      <span class="is-generator" style.flex-grow={generator - @saved}></span>
+    </span>
+    <span class="saved">
+      <b>{words.length(@saved)}</b>" "<small>{words.percent(@saved, generator)}</small>
+    </span>
+  </button>
+}
+
+view Outcome(replay: Replay, counted: Totals) {
+  live saved = replay.saved()
+  live overlap = minutes_in(shown.history, :both)
+
+  <dl class="figures">
+    <div>
+      <dt>"Generator time saved"</dt>
+      <dd>{words.length(@saved)}</dd>
+      <dd>"Of {words.length(counted.generator)}"</dd>
+    </div>
+    <div>
+      <dt>"Generator time left"</dt>
+      <dd>{words.length(counted.generator - @saved)}</dd>
+      if @overlap > 0 { <dd>"{words.length(@overlap)} of it with the grid on"</dd> }
+    </div>
+    <div>
+      <dt>"Dark hours lit"</dt>
+      <dd>{words.length(replay.lit())}</dd>
+      <dd>"Of {words.length(counted.no_power)}"</dd>
+    </div>
+    <div>
+      <dt>"Fuel saved"</dt>
+      <dd>{words.naira(assumptions.setup.fuel_cost(@saved))}</dd>
+      if counted.per_day(30 * @saved) is some(monthly) {
+        <dd>"About {words.naira(assumptions.setup.fuel_cost(monthly))} a month"</dd>
+      }
+    </div>
+  </dl>
+}

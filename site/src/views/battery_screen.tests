@@ -1,0 +1,98 @@
+// In the weekend's diary, a battery charges for 6 hours, lights 180 dark minutes, and meets 540 of
+// the generator's. It then charges for 15 hours, lights 45, and meets 270. With the usual
+// assumptions, each kWh of its size lasts 108 minutes.
+import test_tabs { BrowserTab, css }
+import ./pages { open_with, pieces, weekend }
+
+with test_tabs
+
+fn open_weekend() -> BrowserTab {
+  tab = open_with(weekend)
+  tab.click("Battery")
+  tab
+}
+
+fn savings(tab: BrowserTab) -> List<Text> { tab.texts(css(".saved b")) }
+
+fn enter(tab: BrowserTab, field: Str, text: Str) {
+  tab.type(field, text)
+  tab.press("enter")
+}
+
+test "each size has the saving that's worked out by hand" {
+  tab = open_weekend()
+  expect tab.texts(css(".name b"))
+    == ["1 kWh", "2 kWh", "3.5 kWh", "5 kWh", "7.5 kWh", "10 kWh", "15 kWh"]
+  expect savings(tab) == [
+    "1 h 3 min", "3 h 27 min", "7 h 48 min", "10 h 30 min", "13 h 30 min", "13 h 30 min",
+    "13 h 30 min",
+  ]
+  expect tab.texts(css(".saved small")) == ["7%", "24%", "55%", "74%", "95%", "95%", "95%"]
+  expect pieces(tab, "[data-size='2000'] .strip") == ["battery 207", "generator 648"]
+  expect tab.texts(css(".name:has(.badge) b")) == ["7.5 kWh"]
+  expect tab.has_text(css(".verdict"), "ran for 14 h 15 min. A 7.5 kWh battery is the smallest")
+  expect tab.has_text(css(".alert"), "Only 48 h is known.")
+}
+
+test "the best fit is shown until another size is picked" {
+  tab = open_weekend()
+  expect tab.is_visible("With a 7.5 kWh battery")
+  tab.click(css("[data-size='2000']"))
+  expect tab.texts(css(".outcome dd")) == [
+    "3 h 27 min", "Of 14 h 15 min",
+    "10 h 48 min", "45 min of it with the grid on",
+    "3 h 45 min", "Of 3 h 45 min",
+    "₦3,450", "About ₦51,750 a month",
+  ]
+  enter(tab, "Fuel (₦ an hour)", "600")
+  tab.click(css("[data-size='1000']"))
+  expect tab.texts(css(".outcome dt + dd")) == ["1 h 3 min", "13 h 12 min", "2 h 33 min", "₦630"]
+}
+
+test "each assumption changes the answer, and is kept" {
+  tab = open_weekend()
+  tab.click("Also use it when the generator was off")
+  expect savings(tab)[0] == "3 h 36 min"
+  tab.type("Battery type", "Lead-acid")
+  expect savings(tab)[0] == "2 h"
+  enter(tab, "Load during a cut (W)", "900")
+  expect savings(tab)[0] == "1 h"
+  enter(tab, "Charger (W)", "50")
+  tab.reload()
+  tab.click("Battery")
+  expect savings(tab)[0] == "48 min"
+  tab.click("+ TV and fridge")
+  expect savings(tab)[0] == "1 h 36 min" and tab.value("Load during a cut (W)") == "450"
+}
+
+test "a load that makes no sense changes nothing" {
+  tab = open_weekend()
+  for text in ["0", "", "lots", "-5"] {
+    enter(tab, "Load during a cut (W)", text)
+    expect savings(tab)[0] == "1 h 3 min"
+  }
+}
+
+test "another size takes its place in the list, but isn't listed twice" {
+  tab = open_weekend()
+  enter(tab, "Other size (kWh)", "1.5")
+  expect tab.texts(css(".name b"))[1] == "1.5 kWh" and savings(tab)[1] == "1 h 57 min"
+  for text in ["", "5", "0"] {
+    enter(tab, "Other size (kWh)", text)
+    expect savings(tab).size == 7
+  }
+}
+
+test "with no grid, nothing is saved unless the generator may charge the battery" {
+  tab = open_with([(:generator, 60), (:unknown, 60), (:generator, 60)])
+  tab.click("Battery")
+  expect tab.has_text(css(".verdict"), "No battery here would have saved any of that.")
+  tab.click("Also charge it from the generator")
+  expect savings(tab)[0] == "1 h"
+}
+
+test "a diary with no generator has nothing to save" {
+  tab = open_with([(:grid, 60), (:no_power, 60)])
+  tab.click("Battery")
+  expect tab.has_text(css(".verdict"), "there’s nothing to save")
+}
