@@ -6,6 +6,7 @@ import ../rules/totals { Totals, minutes_in, totals_of }
 import ../rules/words
 import ../shown
 import ./assumptions { Assumptions }
+import ./replay_week { ReplayWeek }
 import ./report { Report }
 
 pub view BatteryScreen() {
@@ -49,6 +50,7 @@ pub view BatteryScreen() {
       <h2>"With a {words.kilowatt_hours(@chosen.size)} battery"</h2>
       <Outcome replay={@chosen} counted={@counted}/>
     </section>
+    <ReplayWeek history={shown.history} replay={@chosen} setup={assumptions.setup}/>
   </Report>
 }
 
