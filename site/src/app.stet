@@ -1,4 +1,3 @@
-import icons { Icon }
 import widgets/tabs
 import widgets/toasts
 import widgets/tooltips
@@ -6,8 +5,9 @@ import ./shown
 import ./store
 import ./views/battery_screen { BatteryScreen }
 import ./views/diary_screen { DiaryScreen }
-import ./views/guest { GuestBanner }
+import ./views/guest { BrokenLink, GuestBanner }
 import ./views/pattern_screen { PatternScreen }
+import ./views/toolbar { Toolbar }
 
 table Screen | label: Str {
   diary      | "Diary"
@@ -21,7 +21,7 @@ view Page() {
   <div class="page">
     <header class="masthead">
       <h1><span class="on">"Light On,"</span>" "<span class="off">"Light Off"</span></h1>
-      if shown.guest is none { <Toolbar/> }
+      if shown.guest is none and not shown.is_link_broken { <Toolbar/> }
     </header>
     <main class="stack">
       if store.is_unreadable {
@@ -30,17 +30,11 @@ view Page() {
         </p>
       }
       if shown.guest is some(guest) { <GuestBanner guest={guest}/> }
-      <Screens/>
+      if shown.is_link_broken { <BrokenLink/> } else { <Screens/> }
     </main>
     <toasts.ToastList/>
     <tooltips.Tooltips/>
   </div>
-}
-
-view Toolbar() {
-  <button class="ghost" disabled={not store.can_undo} on.click={store.undo_last()}>
-    <Icon name={icons.undo_2}/>"Undo"
-  </button>
 }
 
 view Screens() {

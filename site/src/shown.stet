@@ -2,6 +2,7 @@
 import router
 import ./rules/clock { end_of_time, week }
 import ./rules/example { example_until }
+import ./rules/link
 import ./rules/timeline { Timeline }
 import ./store
 import ./wall_clock
@@ -20,10 +21,17 @@ pub var period = Period.everything
 pub live guest: Guest? = if router.fragment() == "example" {
   Guest { title: "This is a made-up example.", history: example_until(wall_clock.now) }
 } else {
-  none
+  link.decode(router.fragment())
+    .map(sent => Guest { title: title_of(sent.name), history: sent.history })
 }
+
+pub live is_link_broken = @guest is none and router.fragment().starts_with(link.prefix)
 
 pub live whole = @guest?.history else store.history
 pub live history = @whole.between(max(@whole.from, @whole.to - @period.minutes), @whole.to)
 
 pub fn choose(chosen: Period) { @period = chosen }
+
+fn title_of(name: Str) -> Text {
+  if name.is_empty() { "This diary was sent to you." } else { "This is {name}’s diary." }
+}

@@ -7,3 +7,12 @@ pub view GuestBanner(guest: Guest) {
     <a class="button" href="#">"Back to my diary"</a>
   </div>
 }
+
+// This takes the place of the screens, so that nobody takes their own diary for the sender's.
+pub view BrokenLink() {
+  <div class="card empty" role="alert">
+    <h2>"This link can’t be read"</h2>
+    <p>"It may have been cut short on the way. Ask for it to be sent again."</p>
+    <a class="button" href="#">"Back to my diary"</a>
+  </div>
+}

@@ -1,0 +1,40 @@
+import test_tabs { css, open_blank_tab, open_tab, wait }
+import ./pages { open_with, weekend }
+
+with test_tabs
+
+fn weekend_link() -> Text {
+  customer = open_with(weekend)
+  customer.click("Send")
+  customer.type("Your name (optional)", "Mrs Adébáyọ̀")
+  customer.click("Copy link")
+  address = customer.value("Link")
+  code = address.cut('#').1 else ""
+  expect customer.copied() == address and address.starts_with("http")
+  expect (customer.attribute("WhatsApp", "href") else "").ends_with("%23{code}")
+  customer.close()
+  "/#{code}"
+}
+
+test "the electrician sees the customer's figures, days later and in another time zone" {
+  address = weekend_link()
+  wait(72h)
+  electrician = open_blank_tab(browser: "electrician")
+  electrician.set_time_zone("Asia/Tokyo")
+  electrician.visit(address)
+  expect electrician.is_visible("This is Mrs Adébáyọ̀’s diary.")
+  electrician.click("Pattern")
+  expect electrician.is_visible("Sat 27 Feb, 12:00 am to Mon 1 Mar, 9:00 am")
+  expect electrician.texts(css(".totals dt + dd")) == ["30 h", "14 h 15 min", "3 h 45 min", "9 h"]
+  expect electrician.stored(:unsent, "diary") is none
+}
+
+test "a link that was cut short shows no diary at all" {
+  address = weekend_link()
+  tab = open_tab(address.first_bytes(address.size - 3))
+  expect tab.is_visible("This link can’t be read") and not tab.is_visible("Pattern")
+  tab.click("Back to my diary")
+  expect tab.is_visible("Pattern")
+}
+
+test "there's nothing to send from an empty diary" { expect open_tab("/").is_disabled("Send") }
