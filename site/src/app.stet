@@ -1,3 +1,4 @@
+import widgets/dialog
 import widgets/tabs
 import widgets/toasts
 import widgets/tooltips
@@ -8,6 +9,8 @@ import ./views/diary_screen { DiaryScreen }
 import ./views/guest { BrokenLink, GuestBanner }
 import ./views/pattern_screen { PatternScreen }
 import ./views/toolbar { Toolbar }
+
+claim before store.replace_with(_) { dialog.confirm returned true }
 
 table Screen | label: Str {
   diary      | "Diary"
@@ -32,6 +35,7 @@ view Page() {
       if shown.guest is some(guest) { <GuestBanner guest={guest}/> }
       if shown.is_link_broken { <BrokenLink/> } else { <Screens/> }
     </main>
+    <dialog.ConfirmDialog/>
     <toasts.ToastList/>
     <tooltips.Tooltips/>
   </div>

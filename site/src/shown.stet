@@ -14,12 +14,16 @@ pub table Period | label: Str    | minutes: Size {
 }
 
 // A diary that came from the address, and can only be read.
-pub data Guest { title: Text, history: Timeline }
+pub data Guest { title: Text, history: Timeline, is_real: Bool = true }
 
 pub var period = Period.everything
 
 pub live guest: Guest? = if router.fragment() == "example" {
-  Guest { title: "This is a made-up example.", history: example_until(wall_clock.now) }
+  Guest {
+    title: "This is a made-up example.",
+    history: example_until(wall_clock.now),
+    is_real: false,
+  }
 } else {
   link.decode(router.fragment())
     .map(sent => Guest { title: title_of(sent.name), history: sent.history })

@@ -55,3 +55,5 @@ pub fn fill_in(entry: Stretch, is_still_going: Bool, replacing: Stretch?) {
 }
 
 pub fn erase(entry: Stretch) { change((it, now) => it.erase(entry, now)) }
+
+pub fn replace_with(other: Diary) { change((it, _) => it = other) }

@@ -23,6 +23,13 @@ pub fn Diary.new() -> Diary {
   Diary { settled }
 }
 
+// Returns a paused diary that has just this history.
+pub fn Diary.restored_from(history: Timeline) -> Diary {
+  var settled = history.window(0, history.to)
+  settled.extend(end_of_time, :unknown)
+  Diary { settled }
+}
+
 // What the diary says of a minute, if it's read at `now`.
 pub spec fn Diary.says(self, minute: Int, now: Minute) -> State {
   if @last_tap is some(tap) and tap.at <= minute < now <= tap.at + 12 * 60 { return tap.state }

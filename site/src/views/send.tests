@@ -38,3 +38,17 @@ test "a link that was cut short shows no diary at all" {
 }
 
 test "there's nothing to send from an empty diary" { expect open_tab("/").is_disabled("Send") }
+
+test "a backup replaces the diary only after a yes, and can be carried on" {
+  phone = open_tab(weekend_link(), browser: "new phone")
+  phone.click("Make it my diary")
+  phone.click("Cancel")
+  expect phone.stored(:unsent, "diary") is none
+  phone.click("Make it my diary")
+  phone.click("Replace mine")
+  wait(20m)
+  phone.click("Light off")
+  wait(15m)
+  phone.click("Pattern")
+  expect phone.texts(css(".totals dt + dd")) == ["30 h", "14 h 15 min", "4 h", "9 h 20 min"]
+}

@@ -1,7 +1,24 @@
 // What can be done with the diary as a whole.
 import icons { Icon }
+import widgets/dialog
+import widgets/menus
+import ../rules/diary { Diary }
 import ../store
 import ./send { SendDialog }
+
+action start_over() {
+  skip if running
+
+  detail = "This erases the diary on this device. To keep a copy, send it to yourself first."
+  if await dialog.confirm(
+    "Start a new diary?",
+    detail: detail,
+    accept: "Erase it",
+    is_destructive: true,
+  ) {
+    store.replace_with(Diary())
+  }
+}
 
 pub view Toolbar() {
   var is_sending = false
@@ -17,5 +34,12 @@ pub view Toolbar() {
   <button class="ghost" disabled={store.diary.is_empty()} on.click={@is_sending = true}>
     <Icon name={icons.send}/>"Send"
   </button>
+  <menus.Menu class="ghost icon" aria-label="More">
+    view label() { <Icon name={icons.ellipsis_vertical}/> }
+    <menus.MenuLink href="#example">"See an example"</menus.MenuLink>
+    <menus.MenuItem disabled={store.diary.is_empty()} on.click={start_over()}>
+      "Start a new diary"
+    </menus.MenuItem>
+  </menus.Menu>
   if @is_sending { <SendDialog on.close={@is_sending = false}/> }
 }
