@@ -11,7 +11,7 @@
   --no-power: light-dark(#222a52, #5562ad);
   --battery: #17a58c;
   --hatch: light-dark(#cfc9bc, #57534a);
-  --unknown: repeating-linear-gradient(135deg, var(--hatch) 0 1.5px, var(--card) 1.5px 5px);
+  --unknown: repeating-linear-gradient(135deg, var(--hatch) 0 12.5%, var(--card) 0 50%) 0 0 / 8px 8px;
 }
 
 html, body {
@@ -22,7 +22,7 @@ html, body {
 /* Every drawing takes its colors from these classes, so they all agree with the legend. */
 .is-grid { background: var(--grid); }
 .is-generator { background: var(--generator); }
-.is-both { background: linear-gradient(var(--generator) 75%, var(--grid) 0); }
+.is-both { background: #f0935a; }
 .is-no_power { background: var(--no-power); }
 .is-unknown { background: var(--unknown); }
 .is-battery { background: var(--battery); }

@@ -1,12 +1,12 @@
 // What the electrician assumes about the house and the equipment.
 import json { Json }
 
-pub type Watts = Int where 1 <= it <= 100_000, "Enter from 1 to 100,000 watts."
+pub type Watts = Int where 1 <= it <= 100_000
 pub type WattHours = Int where 1 <= it <= 1_000_000
-pub type Naira = Int where 0 <= it <= 1_000_000, "Enter from 0 to 1,000,000 naira."
+pub type Naira = Int where 0 <= it <= 1_000_000
 
 pub type KilowattHours = Decimal(2)
-pub type OtherSize = KilowattHours where 0.01 <= it <= 1000.00, "Enter from 0.01 to 1,000 kWh."
+pub type OtherSize = KilowattHours where 0.01 <= it <= 1000.00
 
 const usual_sizes: List<WattHours> = [1000, 2000, 3500, 5000, 7500, 10_000, 15_000]
 

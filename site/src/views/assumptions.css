@@ -3,6 +3,7 @@
 .fields :is(input, select) { width: 100%; min-width: 0; }
 .households { --gap: 0.3rem; }
 .households button { flex: auto; padding-inline: 0.4rem; font-size: 0.8rem; }
+.households [aria-pressed="true"] { background: var(--foreground); color: var(--card); }
 
 @media (min-width: 56rem) {
   .assumptions { order: -1; }

@@ -21,7 +21,8 @@ pub view Assumptions() {
     <small class="muted">
       "Each battery starts empty, and rests through unknown time. "
       "{@setup.chemistry.usable_percent}% of its size is usable, "
-      "and the inverter is {inverter_efficiency_percent}% efficient."
+      "and the inverter is {inverter_efficiency_percent}% efficient. "
+      "The cost of charging isn’t counted."
     </small>
   </section>
 }
@@ -29,7 +30,13 @@ pub view Assumptions() {
 view Load() {
   <label>
     "Load during a cut (W)"
-    <input inputmode="numeric" value={@setup.load} on.change={@slot.change(it => it.load = value)}/>
+    <input
+      type="number"
+      min="1"
+      max="100000"
+      value={@setup.load}
+      on.change={@slot.change(it => it.load = value)}
+    />
   </label>
   <div class="row households">
     for household in Household.all {
@@ -57,7 +64,9 @@ view Equipment() {
     <label>
       "Charger (W)"
       <input
-        inputmode="numeric"
+        type="number"
+        min="1"
+        max="100000"
         value={@setup.charger}
         on.change={@slot.change(it => it.charger = value)}
       />
@@ -65,7 +74,9 @@ view Equipment() {
     <label>
       "Fuel (₦ an hour)"
       <input
-        inputmode="numeric"
+        type="number"
+        min="0"
+        max="1000000"
         value={@setup.fuel_cost_an_hour}
         on.change={@slot.change(it => it.fuel_cost_an_hour = value)}
       />
@@ -73,7 +84,10 @@ view Equipment() {
     <label>
       "Other size (kWh)"
       <input
-        inputmode="decimal"
+        type="number"
+        min="0.01"
+        max="1000"
+        step="0.01"
         value={@setup.other_size}
         on.change={@slot.change(it => it.other_size = value)}
       />

@@ -34,12 +34,12 @@ pub view Days(history: Timeline, can_edit: Bool) {
     </Week>
     <Legend/>
     if can_edit {
-      <footer class="row">
+      <div class="row">
         <button on.click={editor.open_on_last_hour()}>
           <Icon name={icons.plus}/>"Fill in missed time"
         </button>
-        <small class="muted">"Or tap any part of a day. Rough times are fine."</small>
-      </footer>
+        <small class="muted">"Or tap any part of a day."</small>
+      </div>
     }
   </section>
 }

@@ -15,7 +15,7 @@ pub view Entries(history: Timeline, can_edit: Bool) {
   live columns = [
     data_table.column("stretch.state", "What was on"),
     data_table.column("stretch.from", "When", cell_class: "wrap"),
-    data_table.column("minutes", "Length"),
+    data_table.column("minutes", "Length", cell_class: "card-top"),
     data_table.actions_column("Change"),
   ].filter(column => can_edit or not column.is_actions)
 

@@ -41,6 +41,7 @@ pub view HourGrid(pattern: Pattern) {
           for hour in 0..24 {
             <div
               class="box"
+              role="presentation"
               class.chosen={row == @chosen_row and hour == @chosen_hour}
               data-hour={hour}
               on.click={choose(row, hour)}

@@ -1,10 +1,11 @@
-import ../rules/supply { Supply }
+import ../rules/supply { State, Supply }
 
 pub view Swatch(supply: Supply) { <i class="swatch is-{supply.name}"></i> }
 
 pub view Legend(children: view()) {
   <ul class="legend">
     for supply in Supply.all { <li><Swatch supply={supply}/>{supply.label}</li> }
+    <li><i class="swatch is-both"></i>{State.both.label}</li>
     children()
   </ul>
 }

@@ -1,6 +1,7 @@
 .card.now { padding: 0; overflow: hidden; outline: none; }
 .controls { --gap: 0.75rem; padding: 1.1rem 1.25rem 1.25rem; }
 .card.now h2 { font-size: 1.5rem; }
+.controls > button { width: 100%; min-height: 3rem; }
 
 .switches {
   display: grid;
@@ -23,7 +24,8 @@
 .switch-light_on[aria-pressed="true"] { background: var(--grid); color: #2b2100; }
 .switch-light_off[aria-pressed="true"] { background: var(--no-power); color: white; }
 .switch-generator_on[aria-pressed="true"] { background: #c4441e; color: white; }
-.switch-generator_off[aria-pressed="true"] { background: var(--accent); color: var(--foreground); }
+.switch-generator_off[aria-pressed="true"] { background: #625e56; color: white; }
 
 .late { --gap: 0.35rem; font-size: 0.9rem; }
-.late span { flex: 1; }
+.late span { flex: 1; white-space: nowrap; }
+.late button { padding-inline: 0.55rem; }

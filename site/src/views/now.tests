@@ -87,5 +87,5 @@ test "the picture follows the switches" {
   tab.click("Generator off")
   expect tab.count(css(".scene.has-grid:not(.has-generator)")) == 1
   tab.click("Pause the diary")
-  expect tab.count(css(".scene.foggy:not(.has-grid)")) == 1
+  expect tab.count(css(".scene.undecided:not(.has-grid)")) == 1
 }

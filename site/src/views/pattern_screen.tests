@@ -30,9 +30,10 @@ test "a box is read by a tap or by the arrow keys, which stop at the edges" {
 test "each weekday has its own totals" {
   tab = open_with(weekend)
   tab.click("Pattern")
-  expect tab.texts(css(".weekdays tbody tr > *"))[..5] == ["Mon", "9 h", "0 min", "0 min", "0 min"]
+  expect tab.texts(css(".weekdays tbody tr > *"))[..5]
+    == ["Monday", "9 h", "0 min", "0 min", "0 min"]
   expect tab.texts(css(".weekdays tbody tr > *"))[25..] == [
-    "Sat", "6 h", "6 h", "3 h", "9 h",
-    "Sun", "15 h", "8 h 15 min", "45 min", "0 min",
+    "Saturday", "6 h", "6 h", "3 h", "9 h",
+    "Sunday", "15 h", "8 h 15 min", "45 min", "0 min",
   ]
 }

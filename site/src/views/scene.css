@@ -3,11 +3,15 @@
   width: 100%;
   height: auto;
   background: linear-gradient(#141a3c, #39407c);
-  transition: filter 0.5s;
 }
 
 .scene * { transition: fill 0.4s, stroke 0.4s, opacity 0.4s; }
-.foggy { filter: saturate(0.55) contrast(0.8) brightness(1.35); }
+.question { fill: white; font-size: 34px; font-weight: 700; text-anchor: middle; opacity: 0; }
+
+/* When the state is unknown it's dusk, so that the unlit house doesn't look like a power cut. */
+.undecided { background: linear-gradient(#3b3f8f, #b9629a 50%, #ffb866 90%); }
+.undecided .far { fill: #54407e; }
+.undecided .question { opacity: 0.9; }
 
 .star { fill: #f3ecd2; }
 .ground { fill: #0e1229; }

@@ -8,7 +8,7 @@ pub view Scene(state: State) {
     class="scene"
     class.has-grid={state.has_grid()}
     class.has-generator={state.has_generator()}
-    class.foggy={state == :unknown}
+    class.undecided={state == :unknown}
     viewBox="0 0 400 170"
     aria-hidden="true"
   >
@@ -18,6 +18,7 @@ pub view Scene(state: State) {
     <Pole/>
     <House/>
     <Generator/>
+    <text class="question" x="202" y="54">"?"</text>
     <rect class="ground" y="152" width="400" height="18"/>
   </svg>
 }

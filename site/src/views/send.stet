@@ -39,12 +39,12 @@ pub view SendDialog(on.close) {
         "Your name (optional)" <input maxlength="60" autocomplete="name" value={edit @name}/>
       </label>
       <label>"Link" <input readonly value={@address}/></label>
-      <div class="row">
+      <div class="row actions">
         <a class="button primary" href="https://wa.me/?text={@message}" target="_blank">
           <Icon name={icons.message_circle}/>"WhatsApp"
         </a>
         <button on.click={copy_link()}>"Copy link"</button>
-        <button class="ghost end" on.click={on.close()}>"Close"</button>
+        <button class="ghost" on.click={on.close()}>"Close"</button>
       </div>
     </div>
   </dialog.Dialog>

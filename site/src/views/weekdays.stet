@@ -18,12 +18,12 @@ pub view Weekdays(pattern: Pattern) {
 
   <section class="card stack weekdays">
     <h2>"Totals by weekday"</h2>
-    <data_table.Table table={@table} label="Totals by weekday" cards={false} class="pin-first">
+    <data_table.Table table={@table} label="Totals by weekday">
       view cell(row, field) {
         if Supply.from_name(field.strip_prefix("minutes.") else "") is some(supply) {
           {words.length(row.minutes.of(supply))}
         } else {
-          {words.weekdays[row.weekday].first_bytes(3)}
+          {words.weekdays[row.weekday]}
         }
       }
     </data_table.Table>
