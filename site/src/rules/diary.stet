@@ -110,12 +110,18 @@ pub fn Diary.is_running(self, stretch: Stretch, now: Minute) -> Bool {
 
 // Vouches, from memory, that nothing has changed since the latest tap.
 pub fn Diary.vouch(edit self, now: Minute) {
-  Tap { at, state } = @last_tap else return
-  if at < now {
-    @fill_in(Stretch { from: at, to: now, state, is_rough: true }, now)
+  claim every minute in 0..now {
+    @says(minute, now) == (old self).says(minute, now) or (old self).says(minute, now) == :unknown
   }
 
+  Tap { at, state } = @last_tap else return
   @tap(state, now)
+
+  // If the phone's clock was wrong at the tap, there may be later entries, which have to stay.
+  from = max(at, @settled.between(0, now).end_of_known())
+  if from < now {
+    @fill_in(Stretch { from, to: now, state, is_rough: true }, now)
+  }
 }
 
 // Returns when the present state began.

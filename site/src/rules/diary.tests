@@ -100,3 +100,10 @@ test "saved entries that overlap aren't read" {
   expect json.try_decode<Diary>(text) is not none
   expect json.try_decode<Diary>(text.replace(`"from":9`, `"from":8`)) is none
 }
+
+test "vouching for a tap that was made by a wrong clock keeps the entries after it" {
+  var diary = cut_at_noon()
+  diary.tap(:generator, noon - 5000)
+  diary.vouch(noon + 30)
+  expect parts_of(diary.history(noon + 30)) == [(:grid, 60), (:generator, 30)]
+}

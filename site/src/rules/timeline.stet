@@ -133,3 +133,23 @@ pub fn Timeline.first_known(self) -> Minute {
 
   @to
 }
+
+// Returns the minute from which all the rest are unknown.
+pub fn Timeline.end_of_known(self) -> Minute {
+  claim @from <= result <= @to
+  claim every at in result - @from..@to - @from { @minutes()[at] == :unknown }
+
+  var end = @from
+  for index, stretch in @stretches {
+    invariant @from <= end <= @to
+    invariant every at in end - @from..minutes_of(@stretches[..index]).size {
+      @minutes().get(at) == State.unknown
+    }
+
+    proof stretch_is_in_place(self, index)
+
+    if stretch.state != :unknown { end = stretch.to }
+  }
+
+  end
+}

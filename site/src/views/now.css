@@ -2,6 +2,7 @@
 .controls { --gap: 0.75rem; padding: 1.1rem 1.25rem 1.25rem; }
 .card.now h2 { font-size: 1.5rem; }
 .controls > button { width: 100%; min-height: 3rem; }
+.settling :is(.switches, .late) { pointer-events: none; }
 
 .switches {
   display: grid;

@@ -17,12 +17,20 @@ table headline(state: State) -> Str {
   :unknown   => "What’s on right now?"
 }
 
+// The switches take the question's place, so they wait a moment, in case this was a double tap.
+action answer(is_same: Bool) {
+  restart if running
+
+  if is_same { store.vouch() } else { store.pause() }
+  await sleep(500ms)
+}
+
 pub view Now() {
   live state = store.diary.state_now(wall_clock.now)
 
   <section class="card now" aria-label="Right now" tabindex="-1">
     <Scene state={@state}/>
-    <div class="stack controls">
+    <div class="stack controls" class.settling={answer.running}>
       if store.diary.last_tap is some(tap) and tap.has_lapsed(wall_clock.now) {
         <LapsedQuestion tap={tap}/>
       } else {
@@ -105,8 +113,8 @@ view LapsedQuestion(tap: Tap) {
     <h2>"Has it stayed the same?"</h2>
     <p>"Your last tap said “{headline(tap.state)}”, on {words.date_and_time(tap.at)}."</p>
   </hgroup>
-  <button class="primary" on.click={store.vouch()}>"Yes, the whole time"</button>
-  <button on.click={store.pause()}>"No, or I’m not sure"</button>
+  <button class="primary" on.click={answer(true)}>"Yes, the whole time"</button>
+  <button on.click={answer(false)}>"No, or I’m not sure"</button>
   <small class="muted">
     "After {words.length(trust_limit)} with no tap, the diary doesn’t guess. "
     "That time stays unknown unless you say yes, or fill it in."

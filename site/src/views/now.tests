@@ -89,3 +89,16 @@ test "the picture follows the switches" {
   tab.click("Pause the diary")
   expect tab.count(css(".scene.undecided:not(.has-grid)")) == 1
 }
+
+test "a double click on the answer doesn't press the switch that takes its place" {
+  var tab = open_tab("/")
+  tab.click("Light off")
+  tab = come_back_after(tab, 13h)
+  tab.point_at("Yes, the whole time", 40.0, 20.0)
+  for _ in 0..2 {
+    tab.pointer_down()
+    tab.pointer_up()
+  }
+
+  expect status(tab) == ["Light is off", "Since 9:00 am · 13 h"]
+}
