@@ -1,3 +1,4 @@
+import site
 import widgets/dialog
 import widgets/tabs
 import widgets/toasts
@@ -9,6 +10,18 @@ import ./views/diary_screen { DiaryScreen }
 import ./views/guest { BrokenLink, GuestBanner }
 import ./views/pattern_screen { PatternScreen }
 import ./views/toolbar { Toolbar }
+
+// The network often goes when the power does, so the page has to open without it.
+const config = site.Config {
+  base: "./",
+  offline: site.Offline { files: ["icon.svg", "icon.png"] },
+  install: site.Install {
+    name: "Light On, Light Off",
+    short_name: "Light diary",
+    icon: "icon.png",
+    theme_color: "#222a52",
+  },
+}
 
 claim before store.replace_with(_) { dialog.confirm returned true }
 
