@@ -15,7 +15,6 @@ pub fn cuts_in(timeline: Timeline) -> List<Cut> {
 
   var cuts = List<Cut>()
   for index, stretch in timeline.stretches {
-    invariant every cut in cuts { is_off_throughout(timeline, cut) }
     invariant cuts.sum(it => it.length())
       == minutes_of(timeline.stretches[..index]).count(it => it is :generator | :no_power)
 

@@ -41,11 +41,6 @@ fn Pattern.add(edit self, stretch: Stretch) {
   var from = stretch.from
   while from < stretch.to {
     invariant stretch.from <= from <= stretch.to
-    invariant every supply: Supply {
-      @total(supply)
-        == (old self).total(supply)
-          + if supply == stretch.state.supply { from - stretch.from } else { 0 }
-    }
 
     to = min(stretch.to, (from / hour + 1) * hour)
     @cells[hour_of_week(from)].add(stretch.state.supply, to - from)

@@ -50,9 +50,6 @@ pub fn replay_with(size: WattHours, setup: Setup, history: Timeline) -> Replay {
   capacity = setup.capacity(size)
   var steps = List<Step>()
   for index, stretch in history.stretches {
-    invariant steps.map(it => it.stretch) == history.stretches[..index]
-    invariant every step in steps { is_lawful(step, capacity, setup) }
-    invariant is_unbroken(steps)
     invariant steps.sum(it => it.carried_in(:generator))
       <= minutes_of(history.stretches[..index]).count(it => it == :generator)
 

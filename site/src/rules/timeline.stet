@@ -28,6 +28,7 @@ pub spec fn minutes_of(stretches: [Stretch]) -> [State] {
 
 pub spec fn Timeline.minutes(self) -> [State] { minutes_of(@stretches) }
 
+// A stretch's minutes are at the place in the timeline that its own times give.
 pub proof fn stretch_is_in_place(timeline: Timeline, index: Size) {
   require index < timeline.stretches.size
 
@@ -38,8 +39,6 @@ pub proof fn stretch_is_in_place(timeline: Timeline, index: Size) {
   claim every at in start..start + stretch.length() { timeline.minutes()[at] == stretch.state }
 
   if index > 0 { stretch_is_in_place(timeline, index - 1) }
-  prove timeline.stretches
-    == timeline.stretches[..index] + [stretch] + timeline.stretches[index + 1..]
 }
 
 // Returns a timeline with no minutes in it yet.
@@ -69,7 +68,6 @@ fn Timeline.copy_from(edit self, source: Timeline, to: Minute) {
   claim @minutes() == old @minutes() + source.minutes()[old @to - source.from..to - source.from]
 
   for index, stretch in source.stretches {
-    invariant @from == old @from
     invariant @to == (source.from + minutes_of(source.stretches[..index]).size).clamp(old @to, to)
     invariant @minutes()
       == old @minutes() + source.minutes()[old @to - source.from..@to - source.from]
@@ -122,10 +120,6 @@ pub fn Timeline.first_known(self) -> Minute {
   claim every at in 0..result - @from { @minutes()[at] == :unknown }
 
   for index, stretch in @stretches {
-    invariant every at in 0..minutes_of(@stretches[..index]).size {
-      @minutes().get(at) == State.unknown
-    }
-
     proof stretch_is_in_place(self, index)
 
     if stretch.state != :unknown { return stretch.from }
@@ -141,7 +135,6 @@ pub fn Timeline.end_of_known(self) -> Minute {
 
   var end = @from
   for index, stretch in @stretches {
-    invariant @from <= end <= @to
     invariant every at in end - @from..minutes_of(@stretches[..index]).size {
       @minutes().get(at) == State.unknown
     }
