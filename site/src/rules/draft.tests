@@ -33,3 +33,7 @@ test "a part of the day that isn't over stops at now" {
   draft.choose(:afternoon, noon + 90)
   expect draft.entry(noon + 90) == from_memory(noon, noon + 90)
 }
+
+test "the parts of a day follow each other all the way round the clock" {
+  for i, part in PartOfDay.all { expect part.to % 24 == PartOfDay.all[(i + 1) % 4].from }
+}

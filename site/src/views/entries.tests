@@ -18,3 +18,9 @@ test "entries and gaps are listed newest first, and a gap can be filled in from 
   expect tab.texts(css(".entries tbody tr > :nth-child(1)"))
     == ["Grid", "No power rough", "Generator"]
 }
+
+test "entries sort by their length" {
+  tab = open_with([(:generator, 100), (:unknown, 455), (:grid, 45)])
+  tab.click("Length")
+  expect tab.texts(css(".entries tbody tr > :nth-child(1)")) == ["Grid", "Generator", "Unknown"]
+}

@@ -1,0 +1,21 @@
+import test_tabs { css }
+import ./pages { open_with, strip }
+
+with test_tabs
+
+test "the period limits the pattern and the replay, but not the diary" {
+  tab = open_with([(:grid, 6 * 60), (:generator, 6 * 60), (:grid, 165 * 60)])
+  tab.click("Battery")
+  expect tab.texts(css(".saved b"))[6] == "6 h"
+  tab.click("7 days")
+  expect tab.texts(css(".saved b"))[6] == "0 min" and tab.has_text(css(".verdict"), "ran for 3 h.")
+  expect tab.count(css(".alert")) == 0
+  tab.click("Earlier week")
+  expect strip(tab, "Mon 22 Feb") == ["unknown 37.5%", "generator 12.5%", "grid 50%"]
+  tab.click("Pattern")
+  expect tab.texts(css(".weekdays tbody tr > *"))[..3] == ["Monday", "21 h", "3 h"]
+  tab.click("Diary")
+  tab.click("Earlier week")
+  expect strip(tab, "Mon 22 Feb") == ["grid 25%", "generator 25%", "grid 50%"]
+  expect tab.count(css(".entries tbody tr")) == 3
+}
