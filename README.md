@@ -32,7 +32,7 @@ have the shared state, and views/ draws it.
   no part of a cut, it's included in "Grid on, per day", and no battery is credited with saving it.
 - **A power cut** is time when the grid is known to have been off, with or without the generator.
   Unknown time in the middle makes it two cuts. When recording starts, *Generator on* implies that
-  the grid is off, and either light button that the generator is.
+  the grid is off, and *Light on* or *Light off* implies that the generator is off.
 - **"Power was available"** means the grid, unless you tick the box for charging from the generator.
 - **A battery** starts empty, and neither charges nor drains in unknown time. It carries a steady
   load through every cut, unless you keep it for the generator's hours. Once it's flat, the generator
@@ -63,7 +63,7 @@ every stretch of every replay, that:
 - the battery carries the house only in a cut, and gives up at least the load and its losses to do so;
 - it never takes over more generator time than there was.
 
-It's also proved that the diary is only replaced by a new or a restored one after a yes.
+It's also proved that *Start a new diary* and *Make it my diary* act only after a yes.
 
 **Only tested:** which hour and weekday a minute lands in, and just how much each battery saves (both
 against minute-by-minute models); the best fit, averages and money; where one cut ends and the next
