@@ -1,9 +1,7 @@
-import test_tabs { BrowserTab, css, open_blank_tab, open_tab, wait }
-import ./pages { come_back_after }
+import test_tabs { css, open_blank_tab, open_tab, wait }
+import ./pages { come_back_after, status }
 
 with test_tabs
-
-fn status(tab: BrowserTab) -> List<Text> { tab.texts(css(".now hgroup > *")) }
 
 test "each tap changes one switch, and the card says since when" {
   tab = open_tab("/")

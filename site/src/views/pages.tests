@@ -39,6 +39,9 @@ pub fn come_back_after(tab: BrowserTab, time: Duration) -> BrowserTab {
   open_tab("/")
 }
 
+// Reads the card's headline, and the line under it.
+pub fn status(tab: BrowserTab) -> List<Text> { tab.texts(css(".now hgroup > *")) }
+
 // Reads a bar back, as the class and the size of each piece in it, such as "grid 25%".
 pub fn pieces(tab: BrowserTab, bar: Str) -> List<Text> {
   List.filled_by(tab.count(css("{bar} > *")), index => {

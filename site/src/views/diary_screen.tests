@@ -1,0 +1,81 @@
+// A night is filled in the next morning, while the tap from bedtime is still believed.
+import test_tabs { BrowserTab, css, open_tab, role, wait }
+import ./pages { come_back_after, status }
+
+with test_tabs
+
+// Taps Light off at 11 pm on Monday, and comes back at 7 am.
+fn wake_up() -> BrowserTab {
+  tab = come_back_after(open_tab("/"), 14h)
+  tab.click("Light off")
+  come_back_after(tab, 8h)
+}
+
+// Leaves the form open, with the end that it offers.
+fn start_entry(tab: BrowserTab, what: Str, from: Str) {
+  tab.click("Fill in missed time")
+  tab.click(role(:radio, what))
+  tab.type("From about", from)
+}
+
+fn fill_in(tab: BrowserTab, what: Str, from: Str, to: Str) {
+  start_entry(tab, what, from)
+  tab.type("Until about", to)
+  tab.click("Save")
+}
+
+fn read_pattern(tab: BrowserTab, selector: Str) -> List<Text> {
+  tab.click("Pattern")
+  figures = tab.texts(css(selector))
+  tab.click("Diary")
+  figures
+}
+
+// These are grid, generator, no power and unknown.
+fn totals(tab: BrowserTab) -> List<Text> { read_pattern(tab, ".totals dt + dd") }
+
+// These are the number of cuts, and the longest.
+fn cuts(tab: BrowserTab) -> List<Text> { read_pattern(tab, ".facts dt + dd")[1..] }
+
+test "a tap lapses after its own twelve hours, and what was shown at a correction stays" {
+  var tab = wake_up()
+  fill_in(tab, "Generator", "02:00", "04:00")
+  tab = come_back_after(tab, 4h)
+  expect status(tab) == ["Light is off", "Since 4:00 am · 7 h"]
+  expect totals(tab) == ["0 min", "2 h", "10 h", "0 min"]
+  wait(1m)
+  expect status(tab)
+    == ["Has it stayed the same?", "Your last tap said “Light is off”, on Mon 1 Mar, 11:00 pm."]
+  expect totals(tab) == ["0 min", "2 h", "6 h", "4 h 1 min"]
+}
+
+test "a yes fills the time since the correction" {
+  var tab = wake_up()
+  fill_in(tab, "Generator", "02:00", "04:00")
+  tab = come_back_after(tab, 11h)
+  expect totals(tab) == ["0 min", "2 h", "6 h", "11 h"]
+  expect cuts(tab) == ["1", "8 h"]
+  tab.click("Yes, the whole time")
+  expect totals(tab) == ["0 min", "2 h", "17 h", "0 min"]
+  expect cuts(tab) == ["1", "19 h"]
+}
+
+test "tapping again after a correction starts a fresh twelve hours" {
+  var tab = wake_up()
+  fill_in(tab, "Generator", "02:00", "04:00")
+  tab.click("Light off")
+  tab = come_back_after(tab, 11h)
+  expect status(tab)[0] == "Light is off"
+  expect totals(tab) == ["0 min", "2 h", "17 h", "0 min"]
+}
+
+test "an entry that agrees with the tap neither stops nor renews it" {
+  var tab = wake_up()
+  fill_in(tab, "No power", "06:00", "07:00")
+  tab = come_back_after(tab, 4h)
+  expect status(tab)[0] == "Light is off"
+  expect totals(tab) == ["0 min", "0 min", "12 h", "0 min"]
+  tab = come_back_after(tab, 7h)
+  expect status(tab)[0] == "Has it stayed the same?"
+  expect totals(tab) == ["0 min", "0 min", "8 h", "11 h"]
+}
