@@ -14,6 +14,12 @@ pub fn Tap.has_lapsed(self, now: Minute) -> Bool { (now - @at).abs() > trust_lim
 
 pub type Diary { pub readonly settled: Timeline, pub readonly last_tap: Tap? = none }
   where settled.from == 0 and settled.to == end_of_time
+  // Only someone who says how things stand now starts a fresh 12 hours.
+  claim every method except [tap, vouch] {
+    if @last_tap is some(tap) {
+      old @last_tap?.at == tap.at and old @last_tap?.state == tap.state
+    }
+  }
 
 pub fn Diary.new() -> Diary {
   claim every minute in 0..end_of_time { result.settled.minutes()[minute] == :unknown }
@@ -89,6 +95,20 @@ pub fn Diary.fill_in(edit self, stretch: Stretch, now: Minute) {
       } else {
         (old self).says(minute, now)
       }
+  }
+
+  // The time that's still to come will read just as it would have without the correction.
+  claim every later in now..=end_of_time {
+    every minute in max(now, stretch.to)..later {
+      @says(minute, later) == (old self).says(minute, later)
+    }
+  }
+
+  // Someone who corrects a tap's time has looked at it, so it stays even once the tap lapses.
+  claim if old @last_tap is some(tap) and tap.at < stretch.to <= now {
+    every later in now..=end_of_time {
+      every minute in 0..now { @says(minute, later) == @says(minute, now) }
+    }
   }
 
   // The latest tap mustn't go on covering these minutes, so its time is settled first.
