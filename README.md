@@ -25,9 +25,13 @@ have the shared state, and views/ draws it.
 
 ## Where the brief was silent
 
-- **A forgotten tap.** A tap is believed for 12 hours, and tapping it again renews that. After that,
-  all the time since it is unknown, and the page asks whether things stayed the same. A change that's
-  missed within those 12 hours can't be noticed, and has to be filled in.
+- **A forgotten tap.** A tap is believed for 12 hours. After that, the time since it is unknown, and
+  the page asks whether things stayed the same. Only the four buttons, *Yes, the whole time* and saving
+  with *It's still like this* ticked start a fresh 12 hours. A change that's missed within those hours
+  can't be noticed, and has to be filled in.
+- **Correcting time since a tap that's still believed** shows that you've looked at it, so what the
+  diary shows up to that moment stays. The tap carries on until its own 12 hours are up. Then just the
+  time since the correction is unknown, and *Yes, the whole time* fills that.
 - **The generator running while the grid is on** counts as generator time, since it burns fuel. It's
   no part of a cut, it's included in "Grid on, per day", and no battery is credited with saving it.
 - **A power cut** is time when the grid is known to have been off, with or without the generator.

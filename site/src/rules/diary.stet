@@ -5,10 +5,15 @@ import ./supply { State }
 import ./timeline { Stretch, Timeline }
 
 // A tap is believed for this long. After that, the next one may well have been forgotten, and
-// nobody knows when, so all the time since the tap is unknown until someone vouches for it.
+// nobody knows when, so the time that the tap was covering is unknown until someone vouches for it.
 pub const trust_limit = 12 * hour
 
-pub data Tap { at: Minute, state: State }
+// Correcting some of a tap's time settles all of it so far. `corrected_at` is when that last
+// happened.
+pub data Tap { at: Minute, state: State, corrected_at: Minute? = none }
+
+// Returns the first minute that rests on this tap alone, and becomes unknown if it lapses.
+pub fn Tap.runs_from(self) -> Minute { max(@at, @corrected_at else @at) }
 
 pub fn Tap.has_lapsed(self, now: Minute) -> Bool { (now - @at).abs() > trust_limit }
 
@@ -38,7 +43,10 @@ pub fn Diary.restored_from(history: Timeline) -> Diary {
 
 // What the diary says of a minute, if it's read at `now`.
 pub spec fn Diary.says(self, minute: Int, now: Minute) -> State {
-  if @last_tap is some(tap) and tap.at <= minute < now <= tap.at + 12 * 60 { return tap.state }
+  if @last_tap is some(tap) and tap.runs_from() <= minute < now <= tap.at + 12 * 60 {
+    return tap.state
+  }
+
   @settled.minutes().get(minute) else :unknown
 }
 
@@ -48,8 +56,8 @@ fn Diary.read(self, now: Minute) -> Timeline {
   claim every minute in 0..end_of_time { result.minutes()[minute] == @says(minute, now) }
 
   var all = @settled
-  if @last_tap is some(tap) and tap.at < now and not tap.has_lapsed(now) {
-    all.write(Stretch { from: tap.at, to: now, state: tap.state })
+  if @last_tap is some(tap) and tap.runs_from() < now and not tap.has_lapsed(now) {
+    all.write(Stretch { from: tap.runs_from(), to: now, state: tap.state })
   }
 
   all
@@ -63,8 +71,8 @@ pub fn Diary.history(self, now: Minute) -> Timeline {
     result.minutes()[minute - result.from] == @says(minute, now)
   }
 
-  first_tap = @last_tap?.at else now
-  @read(now).between(min(min(@settled.first_known(), first_tap), now), now)
+  running_from = @last_tap?.runs_from() else now
+  @read(now).between(min(min(@settled.first_known(), running_from), now), now)
 }
 
 pub fn Diary.is_empty(self) -> Bool {
@@ -98,9 +106,9 @@ pub fn Diary.fill_in(edit self, stretch: Stretch, now: Minute) {
   }
 
   // The time that's still to come will read just as it would have without the correction.
-  claim every later in now..=end_of_time {
-    every minute in max(now, stretch.to)..later {
-      @says(minute, later) == (old self).says(minute, later)
+  claim if stretch.to <= now {
+    every later in now..=end_of_time {
+      every minute in now..later { @says(minute, later) == (old self).says(minute, later) }
     }
   }
 
@@ -111,8 +119,16 @@ pub fn Diary.fill_in(edit self, stretch: Stretch, now: Minute) {
     }
   }
 
-  // The latest tap mustn't go on covering these minutes, so its time is settled first.
-  if @last_tap is some(tap) and tap.at < stretch.to { @tap(@state_now(now), now) }
+  // The latest tap mustn't go on covering these minutes, or be vouched for over them.
+  if @last_tap is some(tap) and tap.at < stretch.to {
+    if not tap.has_lapsed(now) {
+      @settled = @read(now)
+      @last_tap = Tap { ..tap, corrected_at: max(now, tap.runs_from()) }
+    } else if tap.runs_from() < stretch.to {
+      @last_tap = none
+    }
+  }
+
   @settled.write(stretch)
 }
 
@@ -125,22 +141,22 @@ pub fn Diary.erase(edit self, stretch: Stretch, now: Minute) {
 // Whether the latest tap is carrying this stretch on.
 pub fn Diary.is_running(self, stretch: Stretch, now: Minute) -> Bool {
   if stretch.is_rough or stretch.state != @state_now(now) { return false }
-  @last_tap is some(tap) and stretch.from <= tap.at <= stretch.to
+  @last_tap is some(tap) and stretch.from <= tap.runs_from() <= stretch.to
 }
 
-// Vouches, from memory, that nothing has changed since the latest tap.
+// Vouches, from memory, that nothing has changed since the latest tap, or since its correction.
 pub fn Diary.vouch(edit self, now: Minute) {
   claim every minute in 0..now {
     @says(minute, now) == (old self).says(minute, now) or (old self).says(minute, now) == :unknown
   }
 
-  Tap { at, state } = @last_tap else return
-  @tap(state, now)
+  tap = @last_tap else return
+  @tap(tap.state, now)
 
   // If the phone's clock was wrong at the tap, there may be later entries, which have to stay.
-  from = max(at, @settled.between(0, now).end_of_known())
+  from = max(tap.runs_from(), @settled.between(0, now).end_of_known())
   if from < now {
-    @fill_in(Stretch { from, to: now, state, is_rough: true }, now)
+    @fill_in(Stretch { from, to: now, state: tap.state, is_rough: true }, now)
   }
 }
 

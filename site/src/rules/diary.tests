@@ -107,3 +107,62 @@ test "vouching for a tap that was made by a wrong clock keeps the entries after 
   diary.vouch(noon + 30)
   expect parts_of(diary.history(noon + 30)) == [(:grid, 60), (:generator, 30)]
 }
+
+// The cut from noon, in which an hour of generator was filled in at 5 pm.
+fn corrected_cut() -> Diary {
+  var diary = cut_at_noon()
+  diary.fill_in(from_memory(noon + 60, noon + 120, :generator), noon + 300)
+  diary
+}
+
+fn from_memory(from: Minute, to: Minute, state: State) -> Stretch {
+  Stretch { from, to, state, is_rough: true }
+}
+
+fn since_noon(diary: Diary, minutes: Size) -> List<(State, Int)> {
+  parts_of(diary.history(noon + minutes).window(noon, noon + minutes))
+}
+
+test "each correction keeps what was shown, and none renews the tap" {
+  var diary = corrected_cut()
+  diary.fill_in(diary.backdated(10, noon + 400) else panic("there's room"), noon + 400)
+  expect since_noon(diary, 721)[3..] == [(:no_power, 280), (:unknown, 321)]
+  diary.erase(from_memory(noon + 60, noon + 110, :generator), noon + 720)
+  expect since_noon(diary, 721)[3..] == [(:no_power, 600), (:unknown, 1)]
+}
+
+test "after a correction, only the last part of the tap's time is running" {
+  diary = corrected_cut()
+  expect diary.history(noon + 310).stretches.map(it => diary.is_running(it, noon + 310))
+    == [false, false, false, true]
+}
+
+test "a yes doesn't bring back time that was erased" {
+  var diary = cut_at_noon()
+  entry = from_memory(noon + 240, noon + 300, :no_power)
+  diary.fill_in(entry, noon + 300)
+  diary.erase(entry, noon + 300)
+  diary.vouch(noon + 800)
+  expect since_noon(diary, 800) == [(:no_power, 240), (:unknown, 60), (:no_power, 500)]
+}
+
+test "a lapsed tap can still be vouched for after a change to the time before its correction" {
+  var diary = corrected_cut()
+  diary.fill_in(from_memory(noon, noon + 300, :generator), noon + 800)
+  expect since_noon(diary, 800) == [(:generator, 300), (:unknown, 500)]
+  diary.vouch(noon + 800)
+  expect since_noon(diary, 800) == [(:generator, 300), (:no_power, 500)]
+}
+
+test "when the clock is put back, a second correction doesn't let the tap cover the first" {
+  var diary = corrected_cut()
+  diary.fill_in(from_memory(noon, noon + 60, :grid), noon + 90)
+  expect since_noon(diary, 400) == [(:grid, 60), (:generator, 60), (:no_power, 280)]
+}
+
+test "a tap that was saved with only its time and state runs for twelve hours from then" {
+  text = `{"entries":[{"from":0,"to":9,"state":"grid"}],"last_tap":{"at":9,"state":"no_power"}}`
+  diary = json.try_decode<Diary>(text) else panic("it should be read")
+  expect parts_of(diary.history(729)) == [(:grid, 9), (:no_power, 720)]
+  expect parts_of(diary.history(730)) == [(:grid, 9), (:unknown, 721)]
+}
