@@ -79,3 +79,52 @@ test "an entry that agrees with the tap neither stops nor renews it" {
   expect status(tab)[0] == "Has it stayed the same?"
   expect totals(tab) == ["0 min", "0 min", "8 h", "11 h"]
 }
+
+test "something else that's filled in up to the present stops the recording, however slowly" {
+  delay = each(0m, 3m)
+  var tab = wake_up()
+  start_entry(tab, "Grid", "03:00")
+  wait(delay)
+  tab.click("Save")
+  expect status(tab)[0] == "What’s on right now?"
+  tab = come_back_after(tab, 11h - delay)
+  expect totals(tab) == ["4 h", "0 min", "4 h", "11 h"]
+  expect cuts(tab) == ["1", "4 h"]
+}
+
+test "Undo brings back the tap that an entry stopped, with its own twelve hours" {
+  var tab = wake_up()
+  fill_in(tab, "Grid", "03:00", "07:00")
+  tab.click("Undo")
+  expect status(tab) == ["Light is off", "Since Mon 1 Mar, 11:00 pm · 8 h"]
+  tab = come_back_after(tab, 4h + 1m)
+  expect status(tab)[0] == "Has it stayed the same?"
+  expect tab.is_visible("Unknown, 12:00 am to 11:01 am")
+}
+
+test "an entry that's still going starts a fresh twelve hours" {
+  var tab = wake_up()
+  start_entry(tab, "Grid", "03:00")
+  tab.click("It’s still like this")
+  tab.click("Save")
+  tab = come_back_after(tab, 11h)
+  expect status(tab)[0] == "Light is on"
+  expect totals(tab) == ["15 h", "0 min", "4 h", "0 min"]
+}
+
+test "an entry that's changed to reach the present stops the recording too" {
+  tab = wake_up()
+  fill_in(tab, "Generator", "02:00", "04:00")
+  tab.click("Generator, 2:00 am to 4:00 am")
+  tab.type("Until about", "07:00")
+  wait(3m)
+  tab.click("Save")
+  expect status(tab)[0] == "What’s on right now?"
+  expect totals(tab) == ["0 min", "5 h", "3 h", "3 min"]
+}
+
+test "an entry that ends a minute before the form was opened is an interruption" {
+  tab = wake_up()
+  fill_in(tab, "Grid", "03:00", "06:59")
+  expect status(tab) == ["Light is off", "Since 6:59 am · 1 min"]
+}
