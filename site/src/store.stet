@@ -45,13 +45,8 @@ pub fn backdate(minutes: Size) {
   change((it, now) => if it.backdated(minutes, now) is some(earlier) { it.fill_in(earlier, now) })
 }
 
-// An entry that's still going carries on as if it had been tapped.
-pub fn fill_in(entry: Stretch, is_still_going: Bool, replacing: Stretch?) {
-  change((it, now) => {
-    if replacing is some(earlier) { it.erase(earlier, now) }
-    it.fill_in(entry, now)
-    if is_still_going { it.tap(entry.state, entry.to) }
-  })
+pub fn fill_in(entry: Stretch, is_still_going: Bool, replacing: Stretch?, opened_at: Minute) {
+  change((it, now) => it.enter(entry, is_still_going, replacing, opened_at, now))
 }
 
 pub fn erase(entry: Stretch) { change((it, now) => it.erase(entry, now)) }

@@ -20,11 +20,12 @@ pub fn Tap.has_lapsed(self, now: Minute) -> Bool { (now - @at).abs() > trust_lim
 pub type Diary { pub readonly settled: Timeline, pub readonly last_tap: Tap? = none }
   where settled.from == 0 and settled.to == end_of_time
   // Only someone who says how things stand now starts a fresh 12 hours.
-  claim every method except [tap, vouch] {
-    if @last_tap is some(tap) {
-      old @last_tap?.at == tap.at and old @last_tap?.state == tap.state
-    }
-  }
+  claim every method except [tap, vouch, enter] { starts_no_tap(old self, self) }
+
+spec fn starts_no_tap(before: Diary, after: Diary) -> Bool {
+  tap = after.last_tap else return true
+  before.last_tap?.at == tap.at and before.last_tap?.state == tap.state
+}
 
 pub fn Diary.new() -> Diary {
   claim every minute in 0..end_of_time { result.settled.minutes()[minute] == :unknown }
@@ -130,6 +131,46 @@ pub fn Diary.fill_in(edit self, stretch: Stretch, now: Minute) {
   }
 
   @settled.write(stretch)
+}
+
+// Saves an entry from a form that was opened at `opened_at`. One that's still going carries on as
+// if it had been tapped.
+pub fn Diary.enter(
+  edit self,
+  entry: Stretch,
+  is_still_going: Bool,
+  replacing: Stretch?,
+  opened_at: Minute,
+  now: Minute,
+) {
+  claim if is_still_going {
+    entry.state == :unknown or @last_tap == Tap { at: entry.to, state: entry.state }
+  } else {
+    starts_no_tap(old self, self)
+  }
+
+  // Once something else is filled in up to the present, the old tap doesn't start again. Nor does
+  // it leave its mark on the minutes that the form was open.
+  spec is_overtaken = old @last_tap is some(tap)
+    and tap.at < entry.to
+    and tap.state != entry.state
+    and (entry.to >= opened_at or entry.to >= now)
+  claim if is_overtaken and not is_still_going { @last_tap is none }
+  claim if is_overtaken and replacing is none {
+    every minute in entry.to..now {
+      @settled.minutes()[minute] == :unknown
+        or @settled.minutes()[minute] == (old @settled).minutes()[minute]
+    }
+  }
+
+  // Any other new entry leaves the present state alone.
+  claim if not is_overtaken and not is_still_going and replacing is none {
+    @state_now(now) == old @state_now(now)
+  }
+
+  if replacing is some(earlier) { @erase(earlier, now) }
+  @fill_in(entry, now)
+  if is_still_going { @tap(entry.state, entry.to) }
 }
 
 // Makes a stretch's time unknown. If it's the one that's still running, the recording stops.

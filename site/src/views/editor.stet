@@ -1,7 +1,7 @@
 // The dialog for filling in missed time, and for changing an entry.
 import widgets/dialog
 import widgets/toasts
-import ../rules/clock { hour }
+import ../rules/clock { Minute, hour }
 import ../rules/draft { Draft, PartOfDay }
 import ../rules/supply { State }
 import ../rules/timeline { Stretch }
@@ -12,25 +12,27 @@ import ../wall_clock
 
 const choices: [State; 4] = [:grid, :generator, :no_power, :both]
 
-// The entry or the gap that the dialog is open on.
-var opened: Stretch? = none
+// The entry or the gap that the dialog was opened on, and when.
+data Opening { stretch: Stretch, at: Minute }
 
-pub fn open(stretch: Stretch) { @opened = stretch }
+var opened: Opening? = none
+
+pub fn open(stretch: Stretch) { @opened = Opening { stretch, at: wall_clock.refresh() } }
 
 pub fn open_on_last_hour() {
   to = max(hour, wall_clock.refresh())
-  open(Stretch { from: to - hour, to, state: :unknown })
+  @opened = Opening { stretch: Stretch { from: to - hour, to, state: :unknown }, at: to }
 }
 
 pub view Editor() {
-  if @opened is some(stretch) {
+  if @opened is some(opened) {
     <dialog.AlertDialog aria-labelledby="editor-title" on.close={@opened = none}>
-      <Form original={stretch}/>
+      <Form original={opened.stretch} opened_at={opened.at}/>
     </dialog.AlertDialog>
   }
 }
 
-view Form(original: Stretch) {
+view Form(original: Stretch, opened_at: Minute) {
   var typed = Draft(original, is_still_going: store.diary.is_running(original, wall_clock.now))
   var has_tried = false
 
@@ -39,7 +41,7 @@ view Form(original: Stretch) {
   fn save() {
     @has_tried = true
     entry = @typed.entry(wall_clock.refresh()) catch _ { return }
-    store.fill_in(entry, @typed.is_still_going, @replacing)
+    store.fill_in(entry, @typed.is_still_going, @replacing, opened_at)
     toasts.show("Saved: {entry.state.label}, {words.length(entry.length())}.", kind: :success)
     @opened = none
   }
