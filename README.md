@@ -32,6 +32,13 @@ have the shared state, and views/ draws it.
 - **Correcting time since a tap that's still believed** shows that you've looked at it, so what the
   diary shows up to that moment stays. The tap carries on until its own 12 hours are up. Then just the
   time since the correction is unknown, and *Yes, the whole time* fills that.
+- **Filling in something else up to the present** stops the recording at the entry's end, unless *It's
+  still like this* is ticked. That's an entry that differs from the running tap, and ends at or after
+  the minute when the form was opened. The time from there is unknown, except what another tab has
+  filled in. **An entry that ends any earlier, even by a minute, is taken as an interruption,** and the
+  tap carries on after it. The page can't know better, so if the change lasted, tap what's on now.
+- **An entry that ends in the very minute of the tap** says what came before it, so the tap carries on.
+- **Erasing the running entry,** or saving it with *It's still like this* unticked, stops the recording.
 - **The generator running while the grid is on** counts as generator time, since it burns fuel. It's
   no part of a cut, it's included in "Grid on, per day", and no battery is credited with saving it.
 - **A power cut** is time when the grid is known to have been off, with or without the generator.
@@ -51,12 +58,19 @@ have the shared state, and views/ draws it.
 - a history has no gaps or overlaps, and leaves out no known minute up to now;
 - each of the four totals is the number of minutes of its kind, and they add up to the whole period;
 - the weekly pattern holds just as many minutes of each kind;
-- filling in changes the minutes that it names, and no others.
+- filling in changes the minutes that it names, and none before them. It changes none after them
+  either, unless it stops the recording or is still going.
 
 **Unknown time is never reported as a power cut.** It's proved that:
 - every minute in a cut is known to have had no grid, and the cuts' lengths add up to the number of
   such minutes;
-- the latest tap covers no time once it's over 12 hours old, and a new tap never changes the past;
+- once the latest tap is over 12 hours old it covers no time, beyond what a correction kept, and a new
+  tap never changes the past;
+- filling in, changing and erasing never start a tap or move its time, unless *It's still like this* is
+  ticked;
+- what's shown when a tap's time is filled in stays, however much later it's read;
+- after something else is filled in up to the present, the old tap is gone, and a new entry records
+  nothing for the minutes between its end and saving it;
 - answering "Yes, the whole time" changes no past minute that was known.
 
 **A battery charges only while power was available, and never beyond its capacity.** It's proved, for
@@ -71,9 +85,10 @@ It's also proved that *Start a new diary* and *Make it my diary* act only after 
 
 **Only tested:** which hour and weekday a minute lands in, and just how much each battery saves (both
 against minute-by-minute models); the best fit, averages and money; where one cut ends and the next
-begins; what each button means; the form, erasing, late taps, Undo, saving and links; and all that the
-page draws, which tests read back and compare with figures worked out by hand. Opening offline and a
-year-long diary were tried once, in Chromium. Nothing has been tried on a real phone, including
+begins; what each button means; the form, and when it was opened; which minutes are touched by a yes,
+a late tap, erasing, or changing an entry; Undo, a second tab, saving and links; and all that the page
+draws, which tests read back and compare with figures worked out by hand. Opening offline and a
+year-long diary were tried by hand, in Chromium. Nothing has been tried on a real phone, including
 waking from sleep and sending by WhatsApp.
 
 ## Stet's parts

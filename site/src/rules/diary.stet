@@ -2,7 +2,7 @@
 import json { Json }
 import ./clock { Minute, end_of_time, hour }
 import ./supply { State }
-import ./timeline { Stretch, Timeline }
+import ./timeline { Stretch, Timeline, minutes_of, stretch_is_in_place }
 
 // A tap is believed for this long. After that, the next one may well have been forgotten, and
 // nobody knows when, so the time that the tap was covering is unknown until someone vouches for it.
@@ -143,6 +143,13 @@ pub fn Diary.enter(
   opened_at: Minute,
   now: Minute,
 ) {
+  claim if replacing is none and entry.to <= now {
+    every minute in 0..entry.to {
+      @says(minute, now)
+        == if minute < entry.from { (old self).says(minute, now) } else { entry.state }
+    }
+  }
+
   claim if is_still_going {
     entry.state == :unknown or @last_tap == Tap { at: entry.to, state: entry.state }
   } else {
@@ -156,21 +163,55 @@ pub fn Diary.enter(
     and tap.state != entry.state
     and (entry.to >= opened_at or entry.to >= now)
   claim if is_overtaken and not is_still_going { @last_tap is none }
-  claim if is_overtaken and replacing is none {
-    every minute in entry.to..now {
-      @settled.minutes()[minute] == :unknown
-        or @settled.minutes()[minute] == (old @settled).minutes()[minute]
-    }
-  }
+  claim if is_overtaken and replacing is none { records_nothing_new(old self, self, entry.to, now) }
 
-  // Any other new entry leaves the present state alone.
+  // Any other new entry leaves the time after it alone, and the present state too.
   claim if not is_overtaken and not is_still_going and replacing is none {
     @state_now(now) == old @state_now(now)
+      and every minute in entry.to..now { @says(minute, now) == (old self).says(minute, now) }
   }
 
   if replacing is some(earlier) { @erase(earlier, now) }
+
+  // `now` is the earlier if the clock was put back while the form was open.
+  reaches_present = entry.to >= min(opened_at, now)
+  if reaches_present and @last_tap is some(tap) and tap.at < entry.to and tap.state != entry.state {
+    @stop_at(min(entry.to, now), now)
+  }
+
   @fill_in(entry, now)
   if is_still_going { @tap(entry.state, entry.to) }
+}
+
+// Stops the recording as of `end`. The time since is unknown, except what another tab has filled
+// in.
+fn Diary.stop_at(edit self, end: Minute, now: Minute) {
+  require end <= now
+  claim @last_tap is none
+  claim every minute in 0..end { @settled.minutes()[minute] == (old self).says(minute, now) }
+  claim records_nothing_new(old self, self, end, now)
+
+  since = @settled.between(end, now)
+  @tap(:unknown, now)
+  for index, stretch in since.stretches {
+    invariant records_nothing_new(
+      old self,
+      self,
+      end,
+      end + minutes_of(since.stretches[..index]).size,
+    )
+
+    proof stretch_is_in_place(since, index)
+
+    @settled.write(if stretch.is_rough { stretch } else { Stretch { ..stretch, state: :unknown } })
+  }
+}
+
+spec fn records_nothing_new(before: Diary, after: Diary, from: Int, to: Int) -> Bool {
+  every minute in from..to {
+    after.settled.minutes().get(minute) == State.unknown
+      or after.settled.minutes().get(minute) == before.settled.minutes().get(minute)
+  }
 }
 
 // Makes a stretch's time unknown. If it's the one that's still running, the recording stops.

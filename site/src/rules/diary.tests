@@ -166,3 +166,17 @@ test "a tap that was saved with only its time and state runs for twelve hours fr
   expect parts_of(diary.history(729)) == [(:grid, 9), (:no_power, 720)]
   expect parts_of(diary.history(730)) == [(:grid, 9), (:unknown, 721)]
 }
+
+test "an entry up to the present ends a tap that lapsed while the form was open" {
+  var diary = corrected_cut()
+  diary.enter(from_memory(noon + 120, noon + 300, :grid), false, none, noon + 300, noon + 721)
+  expect diary.last_tap is none
+  expect since_noon(diary, 721)
+    == [(:no_power, 60), (:generator, 60), (:grid, 180), (:unknown, 421)]
+}
+
+test "an entry up to the present stops the tap, though the clock was put back in the meantime" {
+  var diary = cut_at_noon()
+  diary.enter(from_memory(noon + 60, noon + 240, :grid), false, none, noon + 300, noon + 240)
+  expect since_noon(diary, 400) == [(:no_power, 60), (:grid, 180), (:unknown, 160)]
+}

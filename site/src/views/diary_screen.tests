@@ -128,3 +128,30 @@ test "an entry that ends a minute before the form was opened is an interruption"
   fill_in(tab, "Grid", "03:00", "06:59")
   expect status(tab) == ["Light is off", "Since 6:59 am · 1 min"]
 }
+
+test "filling in the time before a tap that was just made leaves it running" {
+  tab = wake_up()
+  tab.click("Light on")
+  fill_in(tab, "Generator", "03:00", "07:00")
+  expect status(tab) == ["Light is on", "Since 7:00 am · 0 min"]
+}
+
+test "giving the running entry an end stops the recording" {
+  tab = wake_up()
+  tab.click("No power, 12:00 am to 7:00 am")
+  tab.click("It’s still like this")
+  tab.type("Until about", "03:00")
+  tab.click("Save")
+  expect status(tab)[0] == "What’s on right now?"
+  expect totals(tab) == ["0 min", "0 min", "4 h", "4 h"]
+}
+
+test "stopping the recording keeps what another tab filled in while the form was open" {
+  (first, second) = (wake_up(), open_tab("/"))
+  start_entry(first, "Grid", "03:00")
+  wait(30m)
+  fill_in(second, "Generator", "07:10", "07:20")
+  first.click("Save")
+  expect status(second)[0] == "What’s on right now?"
+  expect totals(second) == ["4 h", "10 min", "4 h", "20 min"]
+}
