@@ -83,13 +83,13 @@ every stretch of every replay, that:
 
 It's also proved that *Start a new diary* and *Make it my diary* act only after a yes.
 
-**Only tested:** which hour and weekday a minute lands in, and just how much each battery saves (both
-against minute-by-minute models); the best fit, averages and money; where one cut ends and the next
-begins; what each button means; the form, and when it was opened; which minutes are touched by a yes,
-a late tap, erasing, or changing an entry; Undo, a second tab, saving and links; and all that the page
-draws, which tests read back and compare with figures worked out by hand. Opening offline and a
-year-long diary were tried by hand, in Chromium. Nothing has been tried on a real phone, including
-waking from sleep and sending by WhatsApp.
+**Only tested:** which hour and weekday a minute lands in, just how much each battery saves, and how
+a run of taps, entries, erasures and answers adds up (all against slow, plain models); the best fit,
+averages and money; where one cut ends and the next begins; what each button means; the form, and when
+it was opened; which minutes are touched by a yes, a late tap, erasing, or changing an entry; Undo, a
+second tab, saving and links; and all that the page draws, which tests read back and compare with
+figures worked out by hand. Opening offline and a year-long diary were tried by hand, in Chromium.
+Nothing has been tried on a real phone, including waking from sleep and sending by WhatsApp.
 
 ## Stet's parts
 

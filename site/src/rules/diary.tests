@@ -180,3 +180,98 @@ test "an entry up to the present stops the tap, though the clock was put back in
   diary.enter(from_memory(noon + 60, noon + 240, :grid), false, none, noon + 300, noon + 240)
   expect since_noon(diary, 400) == [(:no_power, 60), (:grid, 180), (:unknown, 160)]
 }
+
+type Hours = Int where 0 <= it <= 7
+type Known = State where it != :unknown
+
+// An entry ends `ago` hours before its form is opened, and is saved `delay` hours after that.
+data Entered { state: Known, ago: Hours, length: Hours, delay: Hours, is_still_going: Bool }
+
+type Step = wait(Hours) | tap(State) | vouch | erase(ago: Hours) | enter(Entered)
+
+// The README's rules for a diary, with a state for each hour so far.
+data Model {
+  hours: List<State> = List.filled(16, State.unknown),
+  tapped: State = :unknown,
+  tapped_at: Int = 0,
+  looked_at: Int = 0,
+}
+
+fn Model.is_asking(self) -> Bool { @tapped != :unknown and @hours.size > @tapped_at + 12 }
+
+fn Model.write(edit self, from: Int, to: Int, state: State) {
+  for at in from..to { @hours[at] = state }
+}
+
+fn Model.wait(edit self, hours: Hours) {
+  for _ in 0..hours { @hours.push(@tapped) }
+  if @is_asking() { @write(@looked_at, @hours.size, :unknown) }
+}
+
+fn Model.tap(edit self, state: State) {
+  @tapped = state
+  @tapped_at = @hours.size
+  @looked_at = @hours.size
+}
+
+fn Model.correct(edit self, from: Int, to: Int, state: State) {
+  @write(from, to, state)
+  if @is_asking() and to > @looked_at { @tap(:unknown) }
+  if not @is_asking() and to > @tapped_at { @looked_at = @hours.size }
+}
+
+fn enter_in_both(edit diary: Diary, edit model: Model, entered: Entered) {
+  Entered { state, ago, length, delay, is_still_going } = entered
+  opened_at = model.hours.size
+  model.wait(delay)
+  now = model.hours.size
+  to = if is_still_going { now } else { opened_at - ago }
+  from = to - length - 1
+  entry = from_memory(from * hour, to * hour, state)
+  diary.enter(entry, is_still_going, none, opened_at * hour, now * hour)
+
+  model.correct(from, to, state)
+  if is_still_going {
+    model.tap(state)
+  } else if state != model.tapped and to >= opened_at and to > model.tapped_at {
+    model.write(to, now, :unknown)
+    model.tap(:unknown)
+  }
+}
+
+fn erase_in_both(edit diary: Diary, edit model: Model, ago: Hours) {
+  now = model.hours.size * hour
+  entry = diary.history(now).stretches.last_where(it => it.from < now - ago * hour) else return
+  if entry.state == :unknown { return }
+  diary.erase(entry, now)
+
+  if entry.to == now and entry.state == model.tapped and not entry.is_rough { model.tap(:unknown) }
+  model.correct(entry.from / hour, entry.to / hour, :unknown)
+}
+
+test "any run of taps and corrections reads as an hour-by-hour model does" (steps: List<Step>) {
+  var diary = Diary(), model = Model {}
+  for step in steps {
+    match step {
+      :wait(hours) => model.wait(hours)
+      :tap(state) => {
+        diary.tap(state, model.hours.size * hour)
+        model.tap(state)
+      }
+      :vouch => if model.is_asking() {
+        diary.vouch(model.hours.size * hour)
+        model.write(model.looked_at, model.hours.size, model.tapped)
+        model.tap(model.tapped)
+      }
+      :erase(ago) => erase_in_both(edit diary, edit model, ago)
+      :enter(entered) => enter_in_both(edit diary, edit model, entered)
+    }
+
+    now = model.hours.size * hour
+    shown = diary.history(now).window(0, now).stretches
+    expect shown.flat_map(it => List.filled(it.length() / hour, it.state)) == model.hours
+    expect (diary.last_tap?.state else :unknown) == model.tapped
+    if diary.last_tap is some(tap) { expect tap.at == model.tapped_at * hour }
+    expect json.try_decode<Diary>(json.encode(diary)) == diary
+  }
+}
