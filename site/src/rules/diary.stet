@@ -220,9 +220,24 @@ pub fn Diary.erase(edit self, stretch: Stretch, now: Minute) {
   @fill_in(Stretch { from: stretch.from, to: stretch.to, state: :unknown }, now)
 }
 
-// Whether the latest tap is carrying this stretch on.
+// Whether the latest tap is carrying this stretch on. If so, its form opens with "It's still like
+// this" ticked.
 pub fn Diary.is_running(self, stretch: Stretch, now: Minute) -> Bool {
-  if stretch.is_rough or stretch.state != @state_now(now) { return false }
+  // A tick that nobody made mustn't start a recording, or bring back a tap that has lapsed.
+  claim if stretch.state == :unknown or stretch.is_rough { not result }
+  claim if result {
+    @last_tap is some(tap) and tap.state == stretch.state and now <= tap.at + 12 * 60
+  }
+
+  // Of the entries that are like the tap, it's just the one that reaches the tap's time.
+  claim if @last_tap is some(tap) and tap.at <= now <= tap.at + 12 * 60 {
+    if stretch.state == tap.state and stretch.state != :unknown and not stretch.is_rough {
+      result == (stretch.from <= tap.runs_from() <= stretch.to)
+    }
+  }
+
+  if stretch.state == :unknown or stretch.is_rough { return false }
+  if stretch.state != @state_now(now) { return false }
   @last_tap is some(tap) and stretch.from <= tap.runs_from() <= stretch.to
 }
 

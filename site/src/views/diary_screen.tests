@@ -1,4 +1,4 @@
-// A night is filled in the next morning, while the tap from bedtime is still believed.
+// A night is filled in the next morning, after a tap the evening before.
 import test_tabs { BrowserTab, css, open_tab, role, wait }
 import ./pages { come_back_after, status }
 
@@ -154,4 +154,22 @@ test "stopping the recording keeps what another tab filled in while the form was
   first.click("Save")
   expect status(second)[0] == "What’s on right now?"
   expect totals(second) == ["4 h", "10 min", "4 h", "20 min"]
+}
+
+// Taps Light off at 7 pm on Monday, and comes back at 8 am, when that's no longer believed.
+fn wake_up_late() -> BrowserTab {
+  tab = come_back_after(open_tab("/"), 10h)
+  tab.click("Light off")
+  come_back_after(tab, 13h)
+}
+
+test "filling in a lapsed tap's gap records that time, and none after it" {
+  var tab = wake_up_late()
+  tab.click("Fill in Mon 1 Mar, 7:00 pm")
+  tab.click(role(:radio, "No power"))
+  tab.click("Save")
+  tab = come_back_after(tab, 10h)
+  expect cuts(tab) == ["1", "13 h"]
+  expect totals(tab) == ["0 min", "0 min", "13 h", "10 h"]
+  expect status(tab)[0] == "What’s on right now?"
 }

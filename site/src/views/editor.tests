@@ -1,5 +1,5 @@
-import test_tabs { css, open_tab, role, wait }
-import ./pages { open_with, strip, weekend }
+import test_tabs { BrowserTab, css, open_tab, role, wait }
+import ./pages { come_back_after, open_with, strip, weekend }
 
 with test_tabs
 
@@ -74,4 +74,37 @@ test "the running entry can be changed, however long the form is open, and goes 
   // What was filled in is rough, so it stays apart from what's been recorded since.
   expect strip(tab, "Mon 1 Mar") == ["unknown 37.5%", "generator 12.5%", "generator 12.5%"]
   expect tab.is_visible("On the generator")
+}
+
+fn opens_ticked(tab: BrowserTab, button: Str) -> Bool {
+  tab.click(button)
+  is_ticked = tab.is_checked("It’s still like this")
+  tab.click("Cancel")
+  is_ticked
+}
+
+test "the form opens with its box ticked on the running entry alone" {
+  tab = open_with([(:no_power, 60), (:unknown, 60)])
+  tab.click("Light off")
+  wait(30m)
+  expect opens_ticked(tab, "Change Mon 1 Mar, 9:00 am")
+  expect not opens_ticked(tab, "Change Mon 1 Mar, 7:00 am")
+  expect not opens_ticked(tab, "Fill in Mon 1 Mar, 8:00 am")
+  expect not opens_ticked(tab, "Fill in missed time")
+}
+
+test "the form opens unticked on unknown time, after a pause or a lapsed tap" {
+  is_paused = each(true, false)
+  var tab = open_with([(:grid, 60)])
+  tab.click("Light off")
+  if is_paused { tab.click("Pause the diary") }
+  tab = come_back_after(tab, 16h)
+  for button in [
+    "Fill in Mon 1 Mar, 9:00 am",
+    "Unknown, 9:00 am to 12:00 am",
+    "Unknown, 12:00 am to 1:00 am",
+    "Fill in missed time",
+  ] {
+    expect not opens_ticked(tab, button)
+  }
 }
