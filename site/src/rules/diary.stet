@@ -13,9 +13,18 @@ pub const trust_limit = 12 * hour
 pub data Tap { at: Minute, state: State, corrected_at: Minute? = none }
 
 // Returns the first minute that rests on this tap alone, and becomes unknown if it lapses.
-pub fn Tap.runs_from(self) -> Minute { max(@at, @corrected_at else @at) }
+pub fn Tap.runs_from(self) -> Minute {
+  claim result == if @corrected_at is some(later) and later > @at { later } else { @at }
 
-pub fn Tap.has_lapsed(self, now: Minute) -> Bool { (now - @at).abs() > trust_limit }
+  max(@at, @corrected_at else @at)
+}
+
+// A tap can be in the future, if the phone's clock has been put back.
+pub fn Tap.has_lapsed(self, now: Minute) -> Bool {
+  claim result == (now > @at + 12 * 60 or now < @at - 12 * 60)
+
+  (now - @at).abs() > trust_limit
+}
 
 pub type Diary { pub readonly settled: Timeline, pub readonly last_tap: Tap? = none }
   where settled.from == 0 and settled.to == end_of_time
@@ -87,9 +96,15 @@ pub fn Diary.state_now(self, now: Minute) -> State {
 // Says how things stand from now on. A tap of :unknown stops the recording.
 pub fn Diary.tap(edit self, state: State, now: Minute) {
   claim @state_now(now) == state
+  claim if state == :unknown { @last_tap is none } else { @last_tap == Tap { at: now, state } }
 
   // A tap never changes the past, so it can't turn unknown time into a cut.
   claim every minute in 0..end_of_time { @says(minute, now) == (old self).says(minute, now) }
+
+  // Nor does that past change afterwards.
+  claim every later in now..=end_of_time {
+    every minute in 0..now { @says(minute, later) == (old self).says(minute, now) }
+  }
 
   @settled = @read(now)
   @last_tap = if state == :unknown { none } else { Tap { at: now, state } }
@@ -247,6 +262,30 @@ pub fn Diary.vouch(edit self, now: Minute) {
     @says(minute, now) == (old self).says(minute, now) or (old self).says(minute, now) == :unknown
   }
 
+  // It never reaches back past the tap, to a pause or any other gap.
+  claim every minute in 0..(old @last_tap?.at else end_of_time) {
+    @says(minute, now) == (old self).says(minute, now)
+  }
+
+  // It gives the tap's state to just the minutes that were asked about, and starts a fresh 12
+  // hours.
+  claim if old @last_tap is some(tapped) {
+    every minute in 0..end_of_time {
+      @says(minute, now)
+        == if (old self).is_asked_about(minute, now) {
+          tapped.state
+        } else {
+          (old self).says(minute, now)
+        }
+    }
+  }
+
+  claim if old @last_tap is some(tapped) and tapped.state != :unknown {
+    @last_tap == Tap { at: now, state: tapped.state }
+  } else {
+    @last_tap is none
+  }
+
   tap = @last_tap else return
   @tap(tap.state, now)
 
@@ -255,6 +294,12 @@ pub fn Diary.vouch(edit self, now: Minute) {
   if from < now {
     @fill_in(Stretch { from, to: now, state: tap.state, is_rough: true }, now)
   }
+}
+
+// Whether a minute is in the latest tap's time, and in the gap that runs up to now.
+spec fn Diary.is_asked_about(self, minute: Int, now: Minute) -> Bool {
+  tap = @last_tap else return false
+  tap.runs_from() <= minute < now and every since in minute..now { @says(since, now) == :unknown }
 }
 
 // Returns when the present state began.

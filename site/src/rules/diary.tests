@@ -39,6 +39,17 @@ test "a long cut counts once someone vouches for it" {
   expect diary.changed_at(noon + 2005) == noon
 }
 
+test "a yes leaves every pause unknown, even one that ended with the tap" {
+  var diary = cut_at_noon()
+  diary.tap(:unknown, noon + 30)
+  diary.tap(:grid, noon + 9000)
+  diary.tap(:unknown, noon + 9060)
+  diary.tap(:no_power, noon + 9100)
+  diary.vouch(noon + 9900)
+  expect since_noon(diary, 9900)
+    == [(:no_power, 30), (:unknown, 8970), (:grid, 60), (:unknown, 40), (:no_power, 800)]
+}
+
 test "vouching can't write over what was filled in since the tap" {
   var diary = cut_at_noon()
   diary.fill_in(Stretch { from: noon + 100, to: noon + 200, state: :grid }, noon + 1000)

@@ -132,6 +132,7 @@ pub fn Timeline.first_known(self) -> Minute {
 pub fn Timeline.end_of_known(self) -> Minute {
   claim @from <= result <= @to
   claim every at in result - @from..@to - @from { @minutes()[at] == :unknown }
+  claim result == @from or @minutes()[result - @from - 1] != :unknown
 
   var end = @from
   for index, stretch in @stretches {
