@@ -32,6 +32,11 @@ have the shared state, and views/ draws it.
 - **Correcting time since a tap that's still believed** shows that you've looked at it, so what the
   diary shows up to that moment stays. The tap carries on until its own 12 hours are up. Then just the
   time since the correction is unknown, and *Yes, the whole time* fills that.
+- **Filling in part of a lapsed tap's time** drops the question, even if the entry agrees with the tap.
+  The rest of that time stays unknown until it's filled in too. An entry from before that time leaves
+  the question standing.
+- ***It's still like this* opens ticked** only on the entry that's running. On unknown time it opens
+  unticked, after a lapsed tap as after a pause.
 - **Filling in something else up to the present** stops the recording at the entry's end, unless *It's
   still like this* is ticked. That's an entry that differs from the running tap, and ends at or after
   the minute when the form was opened. The time from there is unknown, except what another tab has

@@ -135,6 +135,11 @@ pub fn Diary.fill_in(edit self, stretch: Stretch, now: Minute) {
     }
   }
 
+  // Filling in any of a lapsed tap's time drops the question. Nothing else here ends a tap.
+  claim if old @last_tap is some(tap) {
+    (@last_tap is none) == (tap.has_lapsed(now) and tap.runs_from() < stretch.to)
+  }
+
   // The latest tap mustn't go on covering these minutes, or be vouched for over them.
   if @last_tap is some(tap) and tap.at < stretch.to {
     if not tap.has_lapsed(now) {
@@ -184,6 +189,11 @@ pub fn Diary.enter(
   claim if not is_overtaken and not is_still_going and replacing is none {
     @state_now(now) == old @state_now(now)
       and every minute in entry.to..now { @says(minute, now) == (old self).says(minute, now) }
+  }
+
+  // An entry in a lapsed tap's time drops the question, even if it agrees with the tap.
+  claim if old @last_tap is some(tap) and tap.has_lapsed(now) and tap.runs_from() < entry.to {
+    is_still_going or @last_tap is none
   }
 
   if replacing is some(earlier) { @erase(earlier, now) }

@@ -173,3 +173,23 @@ test "filling in a lapsed tap's gap records that time, and none after it" {
   expect totals(tab) == ["0 min", "0 min", "13 h", "10 h"]
   expect status(tab)[0] == "What’s on right now?"
 }
+
+test "filling in part of a lapsed tap's time drops the question, and leaves the rest unknown" {
+  tab = wake_up_late()
+  fill_in(tab, "No power", "02:00", "04:00")
+  expect status(tab)[0] == "What’s on right now?"
+  expect totals(tab) == ["0 min", "0 min", "2 h", "4 h"]
+  expect tab.is_visible("Unknown, 12:00 am to 2:00 am")
+  tab.click("Undo")
+  expect status(tab)[0] == "Has it stayed the same?"
+}
+
+test "filling in the time before a lapsed tap leaves the question standing" {
+  tab = wake_up_late()
+  start_entry(tab, "Grid", "18:00")
+  tab.type("Day it began", "2027-03-01")
+  tab.type("Until about", "19:00")
+  tab.click("Save")
+  tab.click("Yes, the whole time")
+  expect totals(tab) == ["1 h", "0 min", "13 h", "0 min"]
+}
