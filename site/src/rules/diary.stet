@@ -196,6 +196,34 @@ pub fn Diary.enter(
     is_still_going or @last_tap is none
   }
 
+  // A changed entry gives up its old minutes and takes its new ones. No other minute is touched,
+  // except those after the point where the change stops the recording.
+  claim if replacing is some(earlier) and entry.to <= now {
+    every minute in 0..(if is_still_going { entry.to } else { now }) {
+      (before, after) = ((old self).says(minute, now), @says(minute, now))
+      if entry.from <= minute < entry.to {
+        after == entry.state
+      } else if earlier.from <= minute < earlier.to {
+        after == :unknown
+      } else if minute >= earlier.to and (old self).is_running(earlier, now) {
+        after == (old @settled).minutes()[minute]
+      } else if minute >= entry.to and is_overtaken {
+        after == :unknown or after == before or after == (old @settled).minutes()[minute]
+      } else {
+        after == before
+      }
+    }
+  }
+
+  // Giving the running entry an end stops the recording, and changing another one doesn't.
+  claim if replacing is some(earlier) and not is_still_going and not is_overtaken {
+    if (old self).is_running(earlier, now) {
+      @last_tap is none
+    } else {
+      @state_now(now) == old @state_now(now)
+    }
+  }
+
   if replacing is some(earlier) { @erase(earlier, now) }
 
   // `now` is the earlier if the clock was put back while the form was open.
@@ -241,6 +269,25 @@ spec fn records_nothing_new(before: Diary, after: Diary, from: Int, to: Int) -> 
 
 // Makes a stretch's time unknown. If it's the one that's still running, the recording stops.
 pub fn Diary.erase(edit self, stretch: Stretch, now: Minute) {
+  claim every minute in stretch.from..stretch.to { @says(minute, now) == :unknown }
+  claim every minute in 0..stretch.from { @says(minute, now) == (old self).says(minute, now) }
+
+  // The running entry has grown since its form was opened, and those minutes go with it.
+  spec was_running = (old self).is_running(stretch, now)
+  claim every minute in stretch.to..end_of_time {
+    @says(minute, now)
+      == if was_running { (old @settled).minutes()[minute] } else { (old self).says(minute, now) }
+  }
+
+  claim if was_running { @last_tap is none } else { @state_now(now) == old @state_now(now) }
+
+  // What's erased doesn't come back by itself.
+  claim if stretch.to <= now {
+    every later in now..=end_of_time {
+      every minute in stretch.from..stretch.to { @says(minute, later) == :unknown }
+    }
+  }
+
   if @is_running(stretch, now) { @last_tap = none }
   @fill_in(Stretch { from: stretch.from, to: stretch.to, state: :unknown }, now)
 }

@@ -198,7 +198,13 @@ type Known = State where it != :unknown
 // An entry ends `ago` hours before its form is opened, and is saved `delay` hours after that.
 data Entered { state: Known, ago: Hours, length: Hours, delay: Hours, is_still_going: Bool }
 
-type Step = wait(Hours) | tap(State) | vouch | erase(ago: Hours) | enter(Entered)
+type Step =
+  | wait(Hours)
+  | tap(State)
+  | vouch
+  | erase(ago: Hours)
+  | enter(Entered)
+  | change(ago: Hours, entered: Entered)
 
 // The README's rules for a diary, with a state for each hour so far.
 data Model {
@@ -231,7 +237,18 @@ fn Model.correct(edit self, from: Int, to: Int, state: State) {
   if not @is_asking() and to > @tapped_at { @looked_at = @hours.size }
 }
 
-fn enter_in_both(edit diary: Diary, edit model: Model, entered: Entered) {
+// The entry was picked at the hour `opened_at`.
+fn Model.erase(edit self, entry: Stretch, opened_at: Int) {
+  was_running = entry.to == opened_at * hour and entry.state == @tapped and not entry.is_rough
+  if was_running and not @is_asking() {
+    @write(@looked_at, @hours.size, :unknown)
+    @tap(:unknown)
+  }
+
+  @correct(entry.from / hour, entry.to / hour, :unknown)
+}
+
+fn enter_in_both(edit diary: Diary, edit model: Model, entered: Entered, replacing: Stretch?) {
   Entered { state, ago, length, delay, is_still_going } = entered
   opened_at = model.hours.size
   model.wait(delay)
@@ -239,8 +256,9 @@ fn enter_in_both(edit diary: Diary, edit model: Model, entered: Entered) {
   to = if is_still_going { now } else { opened_at - ago }
   from = to - length - 1
   entry = from_memory(from * hour, to * hour, state)
-  diary.enter(entry, is_still_going, none, opened_at * hour, now * hour)
+  diary.enter(entry, is_still_going, replacing, opened_at * hour, now * hour)
 
+  if replacing is some(earlier) { model.erase(earlier, opened_at) }
   model.correct(from, to, state)
   if is_still_going {
     model.tap(state)
@@ -250,14 +268,9 @@ fn enter_in_both(edit diary: Diary, edit model: Model, entered: Entered) {
   }
 }
 
-fn erase_in_both(edit diary: Diary, edit model: Model, ago: Hours) {
-  now = model.hours.size * hour
-  entry = diary.history(now).stretches.last_where(it => it.from < now - ago * hour) else return
-  if entry.state == :unknown { return }
-  diary.erase(entry, now)
-
-  if entry.to == now and entry.state == model.tapped and not entry.is_rough { model.tap(:unknown) }
-  model.correct(entry.from / hour, entry.to / hour, :unknown)
+fn entry_at(diary: Diary, ago: Hours, now: Minute) -> Stretch? {
+  entry = try diary.history(now).stretches.last_where(it => it.from < now - ago * hour)
+  if entry.state == :unknown { none } else { entry }
 }
 
 test "any run of taps and corrections reads as an hour-by-hour model does" (steps: List<Step>) {
@@ -274,8 +287,15 @@ test "any run of taps and corrections reads as an hour-by-hour model does" (step
         model.write(model.looked_at, model.hours.size, model.tapped)
         model.tap(model.tapped)
       }
-      :erase(ago) => erase_in_both(edit diary, edit model, ago)
-      :enter(entered) => enter_in_both(edit diary, edit model, entered)
+      :erase(ago) => if entry_at(diary, ago, model.hours.size * hour) is some(entry) {
+        diary.erase(entry, model.hours.size * hour)
+        model.erase(entry, model.hours.size)
+      }
+      :enter(entered) => enter_in_both(edit diary, edit model, entered, none)
+      :change(ago, entered) => {
+        earlier = entry_at(diary, ago, model.hours.size * hour)
+        enter_in_both(edit diary, edit model, entered, earlier)
+      }
     }
 
     now = model.hours.size * hour
