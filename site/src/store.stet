@@ -41,9 +41,7 @@ pub fn pause() { change((it, now) => it.tap(:unknown, now)) }
 
 pub fn vouch() { change((it, now) => it.vouch(now)) }
 
-pub fn backdate(minutes: Size) {
-  change((it, now) => if it.backdated(minutes, now) is some(earlier) { it.fill_in(earlier, now) })
-}
+pub fn backdate(minutes: Size) { change((it, now) => it.backdate(minutes, now)) }
 
 pub fn fill_in(entry: Stretch, is_still_going: Bool, replacing: Stretch?, opened_at: Minute) {
   change((it, now) => it.enter(entry, is_still_going, replacing, opened_at, now))

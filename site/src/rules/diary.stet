@@ -359,21 +359,59 @@ spec fn Diary.is_asked_about(self, minute: Int, now: Minute) -> Bool {
   tap.runs_from() <= minute < now and every since in minute..now { @says(since, now) == :unknown }
 }
 
+// Whether the present state has lasted since `start`, and no longer.
+spec fn Diary.began_at(self, start: Int, now: Minute) -> Bool {
+  (start == 0 or @says(start - 1, now) != @state_now(now))
+    and every minute in start..now { @says(minute, now) == @state_now(now) }
+}
+
 // Returns when the present state began.
 pub fn Diary.changed_at(self, now: Minute) -> Minute {
+  claim result <= now
+  claim if @state_now(now) != :unknown { @began_at(result, now) }
+
   state = @state_now(now)
   history = @history(now)
-  history.stretches.last_where(it => it.state != state)?.to else history.from
+  history.last_other_than(state)?.to else history.from
 }
 
 // Returns what to fill in if the latest change really came `minutes` before it was tapped. It's
 // none if that would swallow the entry before.
 pub fn Diary.backdated(self, minutes: Size, now: Minute) -> Stretch? {
+  claim if result is some(moved) {
+    moved.state == @state_now(now)
+      and moved.state != :unknown
+      and moved.is_rough
+      and moved.to <= now
+      and @began_at(moved.to, now)
+      and moved.from == moved.to - minutes
+  }
+
+  // Some of what came before is always left.
+  claim if result is some(moved) {
+    every minute in moved.from..moved.to { @says(minute, now) == @says(moved.from - 1, now) }
+  }
+
   state = @state_now(now)
   if state == :unknown or minutes == 0 { return none }
-  before = try @read(now).between(0, now).stretches.last_where(it => it.state != state)
+  before = try @read(now).between(0, now).last_other_than(state)
   if before.length() <= minutes { return none }
   Stretch { from: before.to - minutes, to: before.to, state, is_rough: true }
+}
+
+// Moves the latest change back, if there's room.
+pub fn Diary.backdate(edit self, minutes: Size, now: Minute) {
+  claim @state_now(now) == old @state_now(now)
+  claim if (old self).backdated(minutes, now) is some(moved) {
+    every minute in 0..end_of_time {
+      @says(minute, now)
+        == if moved.from <= minute < moved.to { moved.state } else { (old self).says(minute, now) }
+    }
+  } else {
+    identical(self, old self)
+  }
+
+  if @backdated(minutes, now) is some(moved) { @fill_in(moved, now) }
 }
 
 // A diary is saved without its unknown time, which is whatever the entries leave out.

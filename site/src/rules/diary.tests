@@ -78,7 +78,23 @@ test "a late tap can be moved back, but not over the whole entry before it" {
   diary = cut_at_noon()
   expect diary.backdated(30, noon + 5)
     == Stretch { from: noon - 30, to: noon, state: :no_power, is_rough: true }
+  expect diary.backdated(59, noon + 5) is not none
   expect diary.backdated(60, noon + 5) is none
+}
+
+test "it's the change that's moved back, and not a later tap that repeats it" {
+  var diary = cut_at_noon()
+  diary.tap(:no_power, noon + 100)
+  diary.backdate(10, noon + 105)
+  diary.backdate(30, noon + 105)
+  expect parts_of(diary.history(noon + 110)) == [(:grid, 20), (:no_power, 40), (:no_power, 110)]
+}
+
+test "a first tap can be moved back into unknown time, until it lapses" {
+  var diary = Diary()
+  diary.tap(:no_power, noon)
+  expect diary.backdated(60, noon + 720) == from_memory(noon - 60, noon, :no_power)
+  expect diary.backdated(60, noon + 721) is none
 }
 
 test "when the clock is put back, the newer taps win" {

@@ -147,3 +147,26 @@ pub fn Timeline.end_of_known(self) -> Minute {
 
   end
 }
+
+pub fn Timeline.last_other_than(self, state: State) -> Stretch? {
+  claim if result is some(last) {
+    last.state != state
+      and @from <= last.from
+      and last.to <= @to
+      and every at in last.from - @from..last.to - @from { @minutes()[at] == last.state }
+  }
+
+  claim every at in (result?.to else @from) - @from..@to - @from { @minutes()[at] == state }
+
+  for index, stretch in reverse @stretches {
+    invariant every at in minutes_of(@stretches[..index]).size..@to - @from {
+      @minutes()[at] == state
+    }
+
+    proof stretch_is_in_place(self, index)
+
+    if stretch.state != state { return stretch }
+  }
+
+  none
+}
