@@ -10,6 +10,9 @@ import ./views/diary_screen { DiaryScreen }
 import ./views/guest { BrokenLink, GuestBanner }
 import ./views/pattern_screen { PatternScreen }
 import ./views/toolbar { Toolbar }
+import ./wall_clock { Phone, RealPhone }
+
+with Phone = RealPhone {}
 
 // The network often goes when the power does, so the page has to open without it.
 const config = site.Config {

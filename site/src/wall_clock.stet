@@ -2,10 +2,21 @@
 import locale
 import ./rules/clock { Minute, end_of_time }
 
+// This is a port so that a test can move the time on while the page's timers stand still.
+pub port Phone {
+  now() -> Moment
+}
+
+pub data RealPhone {}
+
+pub RealPhone is Phone {
+  fn now(self) -> Moment { Clock.now() }
+}
+
 pub var now = read_clock()
 
 fn read_clock() -> Minute {
-  moment = Clock.now()
+  moment = Phone.now()
   local = moment + (locale.utc_offset(moment) else 0s)
   (local.seconds() / 60).clamp(0, end_of_time)
 }

@@ -1,6 +1,6 @@
 // A night is filled in the next morning, after a tap the evening before.
 import test_tabs { BrowserTab, css, open_tab, role, wait }
-import ./pages { come_back_after, status }
+import ./pages { come_back_after, read_pattern, status, totals }
 
 with test_tabs
 
@@ -23,16 +23,6 @@ fn fill_in(tab: BrowserTab, what: Str, from: Str, to: Str) {
   tab.type("Until about", to)
   tab.click("Save")
 }
-
-fn read_pattern(tab: BrowserTab, selector: Str) -> List<Text> {
-  tab.click("Pattern")
-  figures = tab.texts(css(selector))
-  tab.click("Diary")
-  figures
-}
-
-// These are grid, generator, no power and unknown.
-fn totals(tab: BrowserTab) -> List<Text> { read_pattern(tab, ".totals dt + dd") }
 
 // These are the number of cuts, and the longest.
 fn cuts(tab: BrowserTab) -> List<Text> { read_pattern(tab, ".facts dt + dd")[1..] }

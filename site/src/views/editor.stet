@@ -94,7 +94,7 @@ view TimeFields(edit typed: Draft) {
   </div>
   <div class="parts" role="group" aria-label="Rough times">
     for part in PartOfDay.all {
-      <button type="button" class="small" on.click={@typed.choose(part, wall_clock.now)}>
+      <button type="button" class="small" on.click={@typed.choose(part, wall_clock.refresh())}>
         {part.label}
       </button>
     }

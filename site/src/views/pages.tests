@@ -42,6 +42,16 @@ pub fn come_back_after(tab: BrowserTab, time: Duration) -> BrowserTab {
 // Reads the card's headline, and the line under it.
 pub fn status(tab: BrowserTab) -> List<Text> { tab.texts(css(".now hgroup > *")) }
 
+pub fn read_pattern(tab: BrowserTab, selector: Str) -> List<Text> {
+  tab.click("Pattern")
+  figures = tab.texts(css(selector))
+  tab.click("Diary")
+  figures
+}
+
+// These are grid, generator, no power and unknown.
+pub fn totals(tab: BrowserTab) -> List<Text> { read_pattern(tab, ".totals dt + dd") }
+
 // Reads a bar back, as the class and the size of each piece in it, such as "grid 25%".
 pub fn pieces(tab: BrowserTab, bar: Str) -> List<Text> {
   List.filled_by(tab.count(css("{bar} > *")), index => {

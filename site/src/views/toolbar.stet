@@ -4,6 +4,7 @@ import widgets/dialog
 import widgets/menus
 import ../rules/diary { Diary }
 import ../store
+import ../wall_clock
 import ./send { SendDialog }
 
 action start_over() {
@@ -23,6 +24,11 @@ action start_over() {
 pub view Toolbar() {
   var is_sending = false
 
+  fn start_sending() {
+    wall_clock.refresh()  // The link runs until now.
+    @is_sending = true
+  }
+
   <button
     class="ghost"
     aria-label="Undo"
@@ -31,7 +37,7 @@ pub view Toolbar() {
   >
     <Icon name={icons.undo_2}/><span class="wide-only">"Undo"</span>
   </button>
-  <button class="ghost" disabled={store.diary.is_empty()} on.click={@is_sending = true}>
+  <button class="ghost" disabled={store.diary.is_empty()} on.click={start_sending()}>
     <Icon name={icons.send}/>"Send"
   </button>
   <menus.Menu class="ghost icon" aria-label="More">

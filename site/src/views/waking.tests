@@ -1,0 +1,114 @@
+// A sleeping phone stops its timers, so the page wakes up showing the minute that it went to sleep.
+import test_tabs { BrowserTab, open_tab, role, wait }
+import ../wall_clock { Phone }
+import ./pages { open_with, status, totals }
+
+shared type FakePhone { time: Moment }
+
+FakePhone is Phone {
+  fn now(self) -> Moment { @time }
+}
+
+with test_tabs, Phone = FakePhone { time: Clock.now() }
+
+fn sleep_for(time: Duration) { Phone.time += time }
+
+fn stay_awake(time: Duration) {
+  Phone.time += time
+  wait(time)
+}
+
+// Taps at 9 am, after an hour of grid, and waits until 9:30, when the phone goes to sleep.
+fn tap_and_wait(switch: Str) -> BrowserTab {
+  tab = open_with([(:grid, 60)])
+  tab.click(switch)
+  stay_awake(30m)
+  tab
+}
+
+fn open_form_and_wait() -> BrowserTab {
+  tab = open_tab("/")
+  tab.click("Fill in missed time")
+  tab.click(role(:radio, "Grid"))
+  stay_awake(30m)
+  tab
+}
+
+test "a tap just after waking has the real time" {
+  tab = tap_and_wait("Light on")
+  sleep_for(3h)
+  expect status(tab) == ["Light is on", "Since 8:00 am · 1 h 30 min"]  // It's still stale.
+  tab.click("Light off")
+  expect status(tab) == ["Light is off", "Since 12:30 pm · 0 min"]
+  expect totals(tab) == ["4 h 30 min", "0 min", "0 min", "0 min"]
+}
+
+test "a pause just after waking keeps the hours of sleep" {
+  tab = tap_and_wait("Light off")
+  sleep_for(3h)
+  tab.click("Pause the diary")
+  expect totals(tab) == ["1 h", "0 min", "3 h 30 min", "0 min"]
+}
+
+test "a tap on waking doesn't bring back a lapsed cut" {
+  tab = tap_and_wait("Light off")
+  sleep_for(13h)
+  tab.click(
+    each("Light on", "Light off", "Generator off", "Pause the diary", "Tapped late by 10 min")
+  )
+  expect totals(tab) == ["1 h", "0 min", "0 min", "13 h 30 min"]
+}
+
+test "an entry that lapsed in the night opens unticked" {
+  tab = tap_and_wait("Light off")
+  sleep_for(13h)
+  tab.click("No power, 9:00 am to 9:30 am")
+  expect not tab.is_checked("It’s still like this")
+}
+
+test "a form that's opened on waking ends now" {
+  tab = tap_and_wait("Light off")
+  sleep_for(3h)
+  tab.click("Fill in missed time")
+  expect tab.value("Until about") == "12:30"
+}
+
+test "a form that was left open is saved at the real time" {
+  tab = open_form_and_wait()
+  sleep_for(3h)
+  tab.click("It’s still like this")
+  tab.click("Save")
+  expect status(tab) == ["Light is on", "Since 8:00 am · 4 h 30 min"]
+  expect tab.is_visible("Grid, 8:00 am to 12:30 pm")
+}
+
+test "a morning that's chosen on waking runs until noon" {
+  tab = open_form_and_wait()
+  sleep_for(3h)
+  tab.click("Morning")
+  expect tab.value("Until about") == "12:00"
+}
+
+test "a link that's made on waking runs until now" {
+  tab = tap_and_wait("Light off")
+  sleep_for(3h)
+  tab.click("Send")
+  code = tab.value("Link").cut('#').1 else panic("a link has a fragment")
+  expect totals(open_tab("/#{code}", browser: "electrician"))
+    == ["1 h", "0 min", "3 h 30 min", "0 min"]
+}
+
+test "the card catches up as soon as it's shown" {
+  tab = tap_and_wait("Light off")
+  sleep_for(13h)
+  tab.hide()
+  tab.show()
+  expect status(tab)[0] == "Has it stayed the same?"
+}
+
+test "the card catches up by itself within a minute" {
+  tab = tap_and_wait("Light off")
+  sleep_for(3h)
+  stay_awake(1m)
+  expect status(tab)[1] == "Since 9:00 am · 3 h 31 min"
+}
