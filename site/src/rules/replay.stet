@@ -10,20 +10,38 @@ pub data Step { stretch: Stretch, carried: Int, before: Int, lowest: Int, after:
 pub data Replay { size: WattHours, capacity: Int, steps: List<Step> }
 
 // The generator's minutes that the battery would have taken over.
-pub fn Replay.saved(self) -> Int { @steps.sum(it => it.carried_in(:generator)) }
+pub fn Replay.saved(self) -> Int {
+  claim result == minutes_carried(@steps, :generator)
+
+  @steps.sum(it => it.carried_in(:generator))
+}
 
 // The minutes with no power that the battery would have lit.
-pub fn Replay.lit(self) -> Int { @steps.sum(it => it.carried_in(:no_power)) }
+pub fn Replay.lit(self) -> Int {
+  claim result == minutes_carried(@steps, :no_power)
+
+  @steps.sum(it => it.carried_in(:no_power))
+}
+
+spec fn minutes_carried(steps: [Step], state: State) -> Int {
+  steps.sum(step => if step.stretch.state == state { step.carried } else { 0 })
+}
 
 fn Step.carried_in(self, state: State) -> Int {
   if @stretch.state == state { @carried } else { 0 }
 }
 
-// The rules that a battery keeps in every stretch.
-spec fn is_lawful(step: Step, capacity: Int, setup: Setup) -> Bool {
+// The minutes of a step in which there was power to charge from.
+spec fn minutes_with_power(step: Step, setup: Setup) -> Int {
   state = step.stretch.state
   had_power = state is :grid | :both or (state == :generator and setup.charges_from_generator)
-  charging_minutes = if had_power { step.stretch.to - step.stretch.from - step.carried } else { 0 }
+  if had_power { step.stretch.to - step.stretch.from - step.carried } else { 0 }
+}
+
+// The limits that a battery keeps to in every stretch.
+spec fn is_lawful(step: Step, capacity: Int, setup: Setup) -> Bool {
+  state = step.stretch.state
+  charging_minutes = minutes_with_power(step, setup)
 
   stays_within_capacity = 0 <= step.lowest <= step.before <= capacity and step.after <= capacity
   charges_only_on_power = 0 <= step.after - step.lowest <= charging_minutes * setup.charger
@@ -37,11 +55,46 @@ spec fn is_lawful(step: Step, capacity: Int, setup: Setup) -> Bool {
     and carries_only_in_cuts
 }
 
+// A battery that did nothing would be lawful, so this says what it has to do. Between them, the two
+// leave just one answer for each stretch.
+spec fn does_its_part(step: Step, capacity: Int, setup: Setup, has_given_way: Bool) -> Bool {
+  state = step.stretch.state
+  is_wanted =
+    (state == :generator and not has_given_way) or (state == :no_power and setup.runs_in_every_cut)
+  draw = (setup.load * 10 + 8) / 9  // The inverter passes on nine tenths, and this rounds up.
+
+  carries_until_flat = step.carried == step.stretch.to - step.stretch.from or step.lowest < draw
+  wastes_nothing = step.before - step.lowest == step.carried * draw
+  charges_until_full = step.after == capacity
+    or step.after - step.lowest == minutes_with_power(step, setup) * setup.charger
+
+  wastes_nothing
+    and charges_until_full
+    and if is_wanted { carries_until_flat } else { step.carried == 0 }
+}
+
+// Whether the generator had taken over from a flat battery as a step began.
+spec fn follows_a_flat_battery(steps: [Step], index: Int) -> Bool {
+  last = steps.get(index - 1) else return false
+  last.stretch.state == :generator and last.stretch.from + last.carried < last.stretch.to
+}
+
 pub fn replay_with(size: WattHours, setup: Setup, history: Timeline) -> Replay {
   claim result.capacity <= size * 60
+  claim result.size == size
+  claim result.capacity * 100 == size * 60 * if setup.chemistry == :lead_acid { 50 } else { 90 }
   claim result.steps.map(it => it.stretch) == history.stretches
   claim every step in result.steps { is_lawful(step, result.capacity, setup) }
+  claim every index, step in result.steps {
+    does_its_part(step, result.capacity, setup, follows_a_flat_battery(result.steps, index))
+  }
+
   claim is_unbroken(result.steps)
+
+  // Unknown time neither charges a battery nor drains it.
+  claim every step in result.steps {
+    step.stretch.state != :unknown or step.before == step.lowest == step.after
+  }
 
   // Nobody is promised more generator time than they had to save.
   claim result.steps.sum(it => it.carried_in(:generator))
@@ -83,6 +136,7 @@ fn step_through(
   require 0 <= before <= capacity
   claim result.stretch == stretch and result.before == before
   claim is_lawful(result, capacity, setup)
+  claim does_its_part(result, capacity, setup, has_given_way)
 
   // In the generator's place, the battery carries on until it hasn't a minute left in it.
   claim if stretch.state == :generator and not has_given_way {
@@ -104,7 +158,22 @@ fn step_through(
 
 // Returns the smallest battery that saves at least nine tenths of what the best one does.
 pub fn best_fit(replays: [Replay]) -> WattHours? {
+  claim if result is some(size) {
+    (any fit in replays { fit.size == size and comes_close(fit, replays) })
+      and every other in replays { other.size >= size or not comes_close(other, replays) }
+  }
+
+  claim if every replay in replays { minutes_carried(replay.steps, :generator) >= 0 } {
+    (result is none) == every replay in replays { minutes_carried(replay.steps, :generator) == 0 }
+  }
+
   most = try replays.map(it => it.saved()).max()
   if most == 0 { return none }
   replays.filter(it => it.saved() * 10 >= most * 9).map(it => it.size).min()
+}
+
+spec fn comes_close(replay: Replay, replays: [Replay]) -> Bool {
+  every other in replays {
+    minutes_carried(replay.steps, :generator) * 10 >= minutes_carried(other.steps, :generator) * 9
+  }
 }
