@@ -4,6 +4,8 @@ import ./clock { Minute, end_of_time, hour }
 import ./supply { State }
 import ./timeline { Stretch, Timeline, minutes_of, stretch_is_in_place }
 
+part proofs/diary
+
 // A tap is believed for this long. After that, the next one may well have been forgotten, and
 // nobody knows when, so the time that the tap was covering is unknown until someone vouches for it.
 pub const trust_limit = 12 * hour
@@ -46,6 +48,17 @@ pub fn Diary.new() -> Diary {
 
 // Returns a paused diary that has just this history.
 pub fn Diary.restored_from(history: Timeline) -> Diary {
+  claim result.last_tap is none
+  claim every now: Minute {
+    every minute in 0..end_of_time {
+      result.says(minute, now) == (history.minutes().get(minute - history.from) else :unknown)
+    }
+  }
+
+  claim every minute in history.from..history.to {
+    result.settled.roughness()[minute] == history.roughness()[minute - history.from]
+  }
+
   var settled = history.window(0, history.to)
   settled.extend(end_of_time, :unknown)
   Diary { settled }
@@ -417,10 +430,45 @@ pub fn Diary.backdate(edit self, minutes: Size, now: Minute) {
 // A diary is saved without its unknown time, which is whatever the entries leave out.
 pub data SavedDiary { entries: List<Stretch>, last_tap: Tap? = none }
 
+// Whether these are just the diary's tap and its known minutes.
+spec fn SavedDiary.describes(self, diary: Diary) -> Bool {
+  @last_tap == diary.last_tap and lists_known_time(@entries, diary.settled)
+}
+
+spec fn lists_known_time(entries: [Stretch], settled: Timeline) -> Bool {
+  (every entry in entries {
+    every minute in entry.from..entry.to {
+      settled.minutes().get(minute) == entry.state
+        and settled.roughness().get(minute) == entry.is_rough
+    }
+  })
+    and every minute, state in settled.minutes() {
+      state == :unknown or any entry in entries { entry.from <= minute < entry.to }
+    }
+}
+
+spec fn are_in_order(entries: [Stretch]) -> Bool {
+  every i in 1..entries.size { entries[i - 1].to <= entries[i].from }
+}
+
+// This stops at the saved form. Writing that as JSON, and the browser's storage, are only tested.
+pub proof fn saving_keeps_each_minute(diary: Diary, minute: Minute, now: Minute) {
+  claim Diary.from_stand_in(diary.stand_in()) is some(loaded)
+    and loaded.last_tap == diary.last_tap
+    and loaded.says(minute, now) == diary.says(minute, now)
+    and (diary.settled.minutes().get(minute) == State.unknown
+      or loaded.settled.roughness().get(minute) == diary.settled.roughness().get(minute))
+}
+
 pub Diary is Json
 
 pub Diary is StandIn {
   fn stand_in(self) -> SavedDiary {
+    claim result.describes(self)
+    claim are_in_order(result.entries)
+
+    proof known_stretches_list_known_time(@settled, @settled.stretches.size)
+
     SavedDiary {
       entries: @settled.stretches.filter(it => it.state != :unknown),
       last_tap: @last_tap,
@@ -428,8 +476,15 @@ pub Diary is StandIn {
   }
 
   fn from_stand_in(take saved: SavedDiary) -> Diary? {
+    claim (result is not none) == are_in_order(saved.entries)
+    claim if result is some(diary) { saved.describes(diary) }
+
     var settled = Timeline.starting(0)
-    for entry in saved.entries {
+    for index, entry in saved.entries {
+      invariant settled.from == 0 and settled.to == (saved.entries[..index].last()?.to else 0)
+      invariant are_in_order(saved.entries[..index])
+      invariant lists_known_time(saved.entries[..index], settled)
+
       if entry.from < settled.to { return none }
       settled.extend(entry.from, :unknown)
       settled.extend(entry.to, entry.state, is_rough: entry.is_rough)

@@ -122,6 +122,18 @@ test "a diary reads back as it was saved" (taps: List<(State, Length)>) {
   expect json.try_decode<Diary>(json.encode(diary)) == diary
 }
 
+// A round trip would still pass if the writer and the reader changed together.
+test "a diary that's already on a phone reads as it always has" {
+  text = `{"entries":[{"from":10,"to":15,"state":"grid"},{"from":15,"to":21,"state":"both"},`
+    + `{"from":30,"to":37,"state":"generator","is_rough":true}],`
+    + `"last_tap":{"at":25,"state":"no_power","corrected_at":37}}`
+  diary = json.try_decode<Diary>(text) else panic("it should be read")
+  expect parts_of(diary.history(40))
+    == [(:grid, 5), (:both, 6), (:unknown, 9), (:generator, 7), (:no_power, 3)]
+  expect diary.history(40).stretches.filter(it => it.is_rough) == [from_memory(30, 37, :generator)]
+  expect diary.state_now(745) == :no_power and diary.state_now(746) == :unknown
+}
+
 test "saved entries that overlap aren't read" {
   text = `{"entries":[{"from":0,"to":9,"state":"grid"},{"from":9,"to":20,"state":"no_power"}]}`
   expect json.try_decode<Diary>(text) is not none

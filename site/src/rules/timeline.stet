@@ -28,6 +28,20 @@ pub spec fn minutes_of(stretches: [Stretch]) -> [State] {
 
 pub spec fn Timeline.minutes(self) -> [State] { minutes_of(@stretches) }
 
+// Whether each minute was filled in from memory.
+pub spec fn roughness_of(stretches: [Stretch]) -> [Bool] {
+  stretches.flat_map(stretch => List.filled(stretch.length(), stretch.is_rough))
+}
+
+pub spec fn Timeline.roughness(self) -> [Bool] { roughness_of(@stretches) }
+
+pub proof fn each_minute_has_a_roughness(stretches: [Stretch]) {
+  about roughness_of
+  claim roughness_of(stretches).size == minutes_of(stretches).size
+
+  if stretches.size > 0 { each_minute_has_a_roughness(stretches[..stretches.size - 1]) }
+}
+
 // A stretch's minutes are at the place in the timeline that its own times give.
 pub proof fn stretch_is_in_place(timeline: Timeline, index: Size) {
   require index < timeline.stretches.size
@@ -37,7 +51,9 @@ pub proof fn stretch_is_in_place(timeline: Timeline, index: Size) {
   claim minutes_of(timeline.stretches[..index]).size == start
   claim stretch.to <= timeline.to
   claim every at in start..start + stretch.length() { timeline.minutes()[at] == stretch.state }
+  claim every at in start..start + stretch.length() { timeline.roughness()[at] == stretch.is_rough }
 
+  each_minute_has_a_roughness(timeline.stretches[..index])
   if index > 0 { stretch_is_in_place(timeline, index - 1) }
 }
 
@@ -49,6 +65,7 @@ pub fn Timeline.extend(edit self, to: Minute, state: State, is_rough: Bool = fal
   require @to <= to
   claim @from == old @from and @to == to
   claim @minutes() == old @minutes() + List.filled(to - old @to, state)
+  claim @roughness() == old @roughness() + List.filled(to - old @to, is_rough)
 
   if to == @to { return }
   var from = @to
@@ -66,11 +83,15 @@ fn Timeline.copy_from(edit self, source: Timeline, to: Minute) {
   require source.from <= @to <= to <= source.to
   claim @from == old @from and @to == to
   claim @minutes() == old @minutes() + source.minutes()[old @to - source.from..to - source.from]
+  claim @roughness()
+    == old @roughness() + source.roughness()[old @to - source.from..to - source.from]
 
   for index, stretch in source.stretches {
     invariant @to == (source.from + minutes_of(source.stretches[..index]).size).clamp(old @to, to)
     invariant @minutes()
       == old @minutes() + source.minutes()[old @to - source.from..@to - source.from]
+    invariant @roughness()
+      == old @roughness() + source.roughness()[old @to - source.from..@to - source.from]
 
     proof stretch_is_in_place(source, index)
 
@@ -92,6 +113,12 @@ pub fn Timeline.between(self, from: Minute, to: Minute) -> Timeline {
 // Like `between`, for any range. Time before the timeline is unknown, and time after it is left
 // off.
 pub fn Timeline.window(self, from: Int, to: Int) -> Timeline {
+  claim result.from == max(0, min(from, @to)) and result.to == max(result.from, min(to, @to))
+  claim every minute in result.from..result.to {
+    result.minutes()[minute - result.from] == (@minutes().get(minute - @from) else :unknown)
+      and result.roughness()[minute - result.from] == (@roughness().get(minute - @from) else false)
+  }
+
   var part = Timeline.starting(from.clamp(0, @to))
   end = to.clamp(part.from, @to)
   part.extend(@from.clamp(part.from, end), :unknown)
