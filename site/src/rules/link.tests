@@ -1,4 +1,4 @@
-import ./helpers { Length, noon }
+import ./helpers { Length, noon, parts_of }
 
 test "a link reads back, but not if it's cut short" (
   name: Text,
@@ -13,6 +13,18 @@ test "a link reads back, but not if it's cut short" (
   code = encode(Sent { name, history })
   expect decode(code) == Sent { name, history }
   expect decode(code.first_bytes(code.size - 1 - lost % code.size)) is none
+}
+
+test "a link that's already been sent reads as it always has" {
+  code = "diary.416465.30064320.g60b5e120n45u700G1B2E3N4.30065260"
+  sent = decode(code) else panic("it should be read")
+  expect sent.name == "Ade" and sent.history.from == 30_064_320
+  expect parts_of(sent.history) == [
+    (:grid, 60), (:both, 5), (:generator, 120), (:no_power, 45), (:unknown, 700),
+    (:grid, 1), (:both, 2), (:generator, 3), (:no_power, 4),
+  ]
+  expect sent.history.stretches.filter(it => it.is_rough) == sent.history.stretches[5..]
+  expect encode(sent) == code
 }
 
 test "a link that's been mangled is refused" {

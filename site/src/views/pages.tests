@@ -39,6 +39,13 @@ pub fn come_back_after(tab: BrowserTab, time: Duration) -> BrowserTab {
   open_tab("/")
 }
 
+// Opens the customer's link on another device.
+pub fn send_from(customer: BrowserTab) -> BrowserTab {
+  customer.click("Send")
+  code = customer.value("Link").cut('#').1 else panic("a link has a fragment")
+  open_tab("/#{code}", browser: "another phone")
+}
+
 // Reads the card's headline, and the line under it.
 pub fn status(tab: BrowserTab) -> List<Text> { tab.texts(css(".now hgroup > *")) }
 

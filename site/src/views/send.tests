@@ -1,5 +1,5 @@
-import test_tabs { css, open_blank_tab, open_tab, wait }
-import ./pages { open_with, weekend }
+import test_tabs { BrowserTab, css, open_blank_tab, open_tab, wait }
+import ./pages { come_back_after, open_with, send_from, totals, weekend }
 
 with test_tabs
 
@@ -51,4 +51,32 @@ test "a backup replaces the diary only after a yes, and can be carried on" {
   wait(15m)
   phone.click("Pattern")
   expect phone.texts(css(".totals dt + dd")) == ["30 h", "14 h 15 min", "4 h", "9 h 20 min"]
+}
+
+fn entries(tab: BrowserTab) -> List<Text> { tab.texts(css(".entries tbody tr > :nth-child(-n+3)")) }
+
+test "a link, and the diary restored from it, list the customer's own entries" {
+  (away, no_power, unknown) = each((2h, "6 h 15 min", "9 h"), (13h, "4 h 15 min", "22 h"))
+  var customer = open_with(weekend)
+  customer.click("Light off")
+  customer.click("Tapped late by 30 min")
+  customer = come_back_after(customer, away)
+  listed = entries(customer)
+  expect listed.size == 11 * 3 and listed[3] == "No power rough"
+
+  other = send_from(customer)
+  expect entries(other) == listed
+  expect totals(other) == ["29 h 30 min", "14 h 15 min", no_power, unknown]
+  other.click("Make it my diary")
+  other.click("Replace mine")
+  other.reload()
+  expect other.is_visible("What’s on right now?") and entries(other) == listed
+}
+
+test "a link holds the whole diary, whichever period is chosen" {
+  customer = open_with([(:generator, 60), (:grid, 7 * 24 * 60)])
+  customer.click("Pattern")
+  customer.click("7 days")
+  other = send_from(customer)
+  expect totals(other) == ["168 h", "1 h", "0 min", "0 min"]
 }

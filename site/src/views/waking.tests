@@ -1,7 +1,7 @@
 // A sleeping phone stops its timers, so the page wakes up showing the minute that it went to sleep.
 import test_tabs { BrowserTab, open_tab, role, wait }
 import ../wall_clock { Phone }
-import ./pages { open_with, status, totals }
+import ./pages { open_with, send_from, status, totals }
 
 shared type FakePhone { time: Moment }
 
@@ -92,10 +92,7 @@ test "a morning that's chosen on waking runs until noon" {
 test "a link that's made on waking runs until now" {
   tab = tap_and_wait("Light off")
   sleep_for(3h)
-  tab.click("Send")
-  code = tab.value("Link").cut('#').1 else panic("a link has a fragment")
-  expect totals(open_tab("/#{code}", browser: "electrician"))
-    == ["1 h", "0 min", "3 h 30 min", "0 min"]
+  expect totals(send_from(tab)) == ["1 h", "0 min", "3 h 30 min", "0 min"]
 }
 
 test "the card catches up as soon as it's shown" {
