@@ -13,10 +13,16 @@ pub fn cuts_in(timeline: Timeline) -> List<Cut> {
   claim result.sum(it => it.length())
     == timeline.minutes().count(it => it is :generator | :no_power)
 
+  // No two cuts overlap or touch, so none is counted twice or split in two.
+  claim every i in 1..result.size { result[i - 1].to < result[i].from }
+
   var cuts = List<Cut>()
   for index, stretch in timeline.stretches {
     invariant cuts.sum(it => it.length())
       == minutes_of(timeline.stretches[..index]).count(it => it is :generator | :no_power)
+
+    invariant (cuts.last()?.to else 0)
+      <= timeline.from + minutes_of(timeline.stretches[..index]).size
 
     proof stretch_is_in_place(timeline, index)
 

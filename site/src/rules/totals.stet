@@ -1,7 +1,7 @@
 // Counting a timeline's minutes.
 import ./clock { Minute, day, hour }
 import ./supply { State, Supply }
-import ./timeline { Timeline, minutes_of }
+import ./timeline { Stretch, Timeline, minutes_of, roughness_of }
 
 // How many minutes there were of each supply.
 pub data Totals { grid: Int = 0, generator: Int = 0, no_power: Int = 0, unknown: Int = 0 }
@@ -47,11 +47,30 @@ pub fn totals_of(timeline: Timeline) -> Totals {
 }
 
 pub fn minutes_in(timeline: Timeline, state: State) -> Int {
+  claim result == timeline.minutes().count(it => it == state)
+
+  proof lengths_count_minutes(timeline.stretches, state)
+
   timeline.stretches.filter(it => it.state == state).sum(it => Int(it.length()))
 }
 
 pub fn rough_minutes(timeline: Timeline) -> Int {
+  claim result == timeline.roughness().count(is_rough => is_rough)
+
+  proof lengths_count_minutes(timeline.stretches, :unknown)
+
   timeline.stretches.filter(it => it.is_rough).sum(it => Int(it.length()))
+}
+
+proof fn lengths_count_minutes(stretches: [Stretch], state: State) {
+  claim stretches.filter(it => it.state == state).sum(it => Int(it.length()))
+    == minutes_of(stretches).count(it => it == state)
+  claim stretches.filter(it => it.is_rough).sum(it => Int(it.length()))
+    == roughness_of(stretches).count(is_rough => is_rough)
+
+  if stretches.size > 0 {
+    lengths_count_minutes(stretches[..stretches.size - 1], state)
+  }
 }
 
 // Scales an amount to 24 hours of known time, so that gaps in the diary don't water it down. It's
