@@ -103,6 +103,12 @@ pub fn Diary.is_empty(self) -> Bool {
 }
 
 pub fn Diary.state_now(self, now: Minute) -> State {
+  claim if @last_tap is some(latest) and latest.at - 12 * 60 <= now <= latest.at + 12 * 60 {
+    result == latest.state
+  } else {
+    result == :unknown
+  }
+
   if @last_tap is some(tap) and not tap.has_lapsed(now) { tap.state } else { :unknown }
 }
 

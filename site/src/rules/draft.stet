@@ -33,8 +33,22 @@ pub table PartOfDay | label: Str  | from: Int | to: Int {
   night             | "Night"     | 23        | 30
 }
 
+spec fn is_typed_as(minute: Int, date: time.Date?, time_of_day: time.TimeOfDay?) -> Bool {
+  date is some(on)
+    and time_of_day is some(at)
+    and minute == time.epoch_day(on) * 1440 + at.hour * 60 + at.minute
+}
+
 // Starts from a stretch. If that's a gap, the choice of what was on is left to the person.
 pub fn Draft.new(stretch: Stretch, is_still_going: Bool = false) -> Draft {
+  claim is_typed_as(stretch.from, result.from_date, result.from_time)
+  claim is_typed_as(stretch.to, result.to_date, result.to_time)
+  claim result.is_still_going == is_still_going
+  claim if stretch.state == :unknown { result.state is none } else { result.state == stretch.state }
+
+  proof time.date_round_trip_from_day(stretch.from / day)
+  proof time.date_round_trip_from_day(stretch.to / day)
+
   Draft {
     state: if stretch.state == :unknown { none } else { stretch.state },
     from_date: date_of(stretch.from),
@@ -65,6 +79,22 @@ pub fn Draft.choose(edit self, part: PartOfDay, now: Minute) {
 
 pub fn Draft.entry(self, now: Minute) -> Stretch {
   claim if succeeds { result.to <= now and @state == result.state }
+  claim if succeeds {
+    result.is_rough
+      and is_typed_as(result.from, @from_date, @from_time)
+      and if @is_still_going {
+        result.to == now
+      } else {
+        is_typed_as(result.to, @to_date, @to_time)
+      }
+  }
+
+  // Any time in the past year is accepted.
+  claim every from: Minute, to: Minute {
+    has_its_end = if @is_still_going { to == now } else { is_typed_as(to, @to_date, @to_time) }
+    is_complete = @state is not none and is_typed_as(from, @from_date, @from_time) and has_its_end
+    if is_complete and now - 366 * 1440 <= from < to <= now { succeeds }
+  }
 
   from = minute_typed(@from_date, @from_time) else fail Problem.no_start
   to = if @is_still_going { now } else { minute_typed(@to_date, @to_time) else fail Problem.no_end }

@@ -50,6 +50,18 @@ pub table Switch | label: Str {
 
 // Returns the state that follows, or none if the tap doesn't say enough.
 pub fn Switch.pressed_in(self, state: State) -> State? {
+  claim (result is none) == (self == :generator_off and state == :unknown)
+
+  // A tap sets its own switch, and leaves the other as it was, or off if that was unknown.
+  claim if result is some(next) {
+    is_light_on = self == :light_on or (self != :light_off and state is :grid | :both)
+    is_generator_on =
+      self == :generator_on or (self != :generator_off and state is :generator | :both)
+    next != :unknown
+      and (next is :grid | :both) == is_light_on
+      and (next is :generator | :both) == is_generator_on
+  }
+
   match self {
     :light_on => state_of(true, state.has_generator())
     :light_off => state_of(false, state.has_generator())
