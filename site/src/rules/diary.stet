@@ -73,10 +73,17 @@ pub spec fn Diary.says(self, minute: Int, now: Minute) -> State {
   @settled.minutes().get(minute) else :unknown
 }
 
+// Whether a minute is shown as filled in from memory.
+spec fn Diary.is_rough(self, minute: Int, now: Minute) -> Bool {
+  is_tapped = @last_tap is some(tap) and tap.runs_from() <= minute < now <= tap.at + 12 * 60
+  not is_tapped and @settled.roughness().get(minute) == true
+}
+
 // Returns all of time, including what the latest tap covers.
 fn Diary.read(self, now: Minute) -> Timeline {
   claim result.from == 0 and result.to == end_of_time
   claim every minute in 0..end_of_time { result.minutes()[minute] == @says(minute, now) }
+  claim every minute in 0..end_of_time { result.roughness()[minute] == @is_rough(minute, now) }
 
   var all = @settled
   if @last_tap is some(tap) and tap.runs_from() < now and not tap.has_lapsed(now) {
@@ -92,6 +99,10 @@ pub fn Diary.history(self, now: Minute) -> Timeline {
   claim every minute in 0..result.from { @says(minute, now) == :unknown }
   claim every minute in result.from..now {
     result.minutes()[minute - result.from] == @says(minute, now)
+  }
+
+  claim every minute in result.from..now {
+    result.roughness()[minute - result.from] == @is_rough(minute, now)
   }
 
   running_from = @last_tap?.runs_from() else now
@@ -137,6 +148,15 @@ pub fn Diary.fill_in(edit self, stretch: Stretch, now: Minute) {
         stretch.state
       } else {
         (old self).says(minute, now)
+      }
+  }
+
+  claim every minute in 0..end_of_time {
+    @is_rough(minute, now)
+      == if stretch.from <= minute < stretch.to {
+        stretch.is_rough
+      } else {
+        (old self).is_rough(minute, now)
       }
   }
 

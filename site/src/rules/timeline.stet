@@ -104,6 +104,7 @@ pub fn Timeline.between(self, from: Minute, to: Minute) -> Timeline {
   require @from <= from <= to <= @to
   claim result.from == from and result.to == to
   claim result.minutes() == @minutes()[from - @from..to - @from]
+  claim result.roughness() == @roughness()[from - @from..to - @from]
 
   var part = Timeline.starting(from)
   part.copy_from(self, to)
@@ -134,6 +135,10 @@ pub fn Timeline.write(edit self, stretch: Stretch) {
     == (old @minutes())[..stretch.from - @from]
       + List.filled(stretch.length(), stretch.state)
       + (old @minutes())[stretch.to - @from..]
+  claim @roughness()
+    == (old @roughness())[..stretch.from - @from]
+      + List.filled(stretch.length(), stretch.is_rough)
+      + (old @roughness())[stretch.to - @from..]
 
   var written = @between(@from, stretch.from)
   written.extend(stretch.to, stretch.state, is_rough: stretch.is_rough)
