@@ -160,6 +160,8 @@ pub fn Diary.fill_in(edit self, stretch: Stretch, now: Minute) {
       }
   }
 
+  claim adds_nothing_rough(old @settled, @settled, stretch.to)
+
   // The time that's still to come will read just as it would have without the correction.
   claim if stretch.to <= now {
     every later in now..=end_of_time {
@@ -222,7 +224,7 @@ pub fn Diary.enter(
     and tap.state != entry.state
     and (entry.to >= opened_at or entry.to >= now)
   claim if is_overtaken and not is_still_going { @last_tap is none }
-  claim if is_overtaken and replacing is none { records_nothing_new(old self, self, entry.to, now) }
+  claim if is_overtaken { records_nothing_new(old self, self, entry.to, now) }
 
   // Any other new entry leaves the time after it alone, and the present state too.
   claim if not is_overtaken and not is_still_going and replacing is none {
@@ -247,7 +249,7 @@ pub fn Diary.enter(
       } else if minute >= earlier.to and (old self).is_running(earlier, now) {
         after == (old @settled).minutes()[minute]
       } else if minute >= entry.to and is_overtaken {
-        after == :unknown or after == before or after == (old @settled).minutes()[minute]
+        after == :unknown or after == (old @settled).minutes()[minute]
       } else {
         after == before
       }
@@ -282,6 +284,7 @@ fn Diary.stop_at(edit self, end: Minute, now: Minute) {
   claim @last_tap is none
   claim every minute in 0..end { @settled.minutes()[minute] == (old self).says(minute, now) }
   claim records_nothing_new(old self, self, end, now)
+  claim keeps_only_rough(old @settled, @settled, end, now)
 
   since = @settled.between(end, now)
   @tap(:unknown, now)
@@ -293,9 +296,35 @@ fn Diary.stop_at(edit self, end: Minute, now: Minute) {
       end + minutes_of(since.stretches[..index]).size,
     )
 
+    invariant keeps_only_rough(
+      old @settled,
+      @settled,
+      end,
+      end + minutes_of(since.stretches[..index]).size,
+    )
+
     proof stretch_is_in_place(since, index)
 
     @settled.write(if stretch.is_rough { stretch } else { Stretch { ..stretch, state: :unknown } })
+  }
+}
+
+spec fn keeps_only_rough(before: Timeline, after: Timeline, from: Int, to: Int) -> Bool {
+  every minute in from..to {
+    after.minutes().get(minute)
+      == if before.roughness().get(minute) == true {
+        before.minutes().get(minute)
+      } else {
+        some(State.unknown)
+      }
+  }
+}
+
+// Whether each rough minute from `from` on was already written down.
+spec fn adds_nothing_rough(before: Timeline, after: Timeline, from: Int) -> Bool {
+  every minute in from..end_of_time {
+    after.roughness().get(minute) != true
+      or after.minutes().get(minute) == before.minutes().get(minute)
   }
 }
 
@@ -319,6 +348,8 @@ pub fn Diary.erase(edit self, stretch: Stretch, now: Minute) {
   }
 
   claim if was_running { @last_tap is none } else { @state_now(now) == old @state_now(now) }
+
+  claim adds_nothing_rough(old @settled, @settled, stretch.to)
 
   // What's erased doesn't come back by itself.
   claim if stretch.to <= now {
