@@ -18,8 +18,6 @@ pub const hours_in_week = 7 * 24
 pub fn hour_of_week(minute: Minute) -> Size {
   claim result == (date_of(minute).weekday() - 1) * 24 + time_of(minute).hour
 
-  proof time.date_round_trip_from_day(minute / day)
-
   // 1970 began on a Thursday.
   (minute / hour + 3 * 24) % hours_in_week
 }

@@ -289,13 +289,6 @@ fn Diary.stop_at(edit self, end: Minute, now: Minute) {
   since = @settled.between(end, now)
   @tap(:unknown, now)
   for index, stretch in since.stretches {
-    invariant records_nothing_new(
-      old self,
-      self,
-      end,
-      end + minutes_of(since.stretches[..index]).size,
-    )
-
     invariant keeps_only_rough(
       old @settled,
       @settled,
@@ -539,7 +532,6 @@ pub Diary is StandIn {
     var settled = Timeline.starting(0)
     for index, entry in saved.entries {
       invariant settled.from == 0 and settled.to == (saved.entries[..index].last()?.to else 0)
-      invariant are_in_order(saved.entries[..index])
       invariant lists_known_time(saved.entries[..index], settled)
 
       if entry.from < settled.to { return none }

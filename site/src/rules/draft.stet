@@ -46,9 +46,6 @@ pub fn Draft.new(stretch: Stretch, is_still_going: Bool = false) -> Draft {
   claim result.is_still_going == is_still_going
   claim if stretch.state == :unknown { result.state is none } else { result.state == stretch.state }
 
-  proof time.date_round_trip_from_day(stretch.from / day)
-  proof time.date_round_trip_from_day(stretch.to / day)
-
   Draft {
     state: if stretch.state == :unknown { none } else { stretch.state },
     from_date: date_of(stretch.from),

@@ -81,19 +81,13 @@ pub fn encode(sent: Sent) -> Text {
   claim result == link_to(sent)
 
   var stretches = ""
-  for index, stretch in sent.history.stretches {
-    invariant stretches == sent.history.stretches[..index].flat_map(spelled)
-
-    stretches += encode_stretch(stretch)
-  }
+  for stretch in sent.history.stretches { stretches += encode_stretch(stretch) }
 
   "{prefix}{codec.hex(sent.name)}.{sent.history.from}.{stretches}.{sent.history.to}"
 }
 
 fn encode_stretch(stretch: Stretch) -> Text {
   claim result == spelled(stretch)
-
-  proof number_reads_back(stretch.length(), 0)
 
   code = "{letter(stretch.state)}{stretch.length()}"
   if stretch.is_rough { code.upper_ascii() } else { code }

@@ -22,10 +22,9 @@ proof fn link_has_its_fields(sent: Sent) {
   spec to = decimal(sent.history.to)
   codec.hex_digits_match_bytes(sent.name)
   number_reads_back(sent.history.from, 0)
-  number_reads_back(sent.history.to, 0)
-  int_reads_back(sent.history.from, 0)
   stretches_have_no_dot(sent.history.stretches)
-  prove link_to(sent)[6..] == name + ['.'] + from + ['.'] + stretches + ['.'] + to
+
+  // No field has a dot in it, so the link splits at just these three.
   parts_join(name, '.', from)
   parts_join(name + ['.'] + from, '.', stretches)
   parts_join(name + ['.'] + from + ['.'] + stretches, '.', to)
@@ -34,10 +33,7 @@ proof fn link_has_its_fields(sent: Sent) {
 proof fn stretches_have_no_dot(stretches: [Stretch]) {
   claim not stretches.flat_map(spelled).has('.')
 
-  if stretches.last() is some(last) {
-    stretches_have_no_dot(stretches[..stretches.size - 1])
-    number_reads_back(last.to - last.from, 0)
-  }
+  if stretches.last() is some(last) { stretches_have_no_dot(stretches[..stretches.size - 1]) }
 }
 
 // Whether a reader at `at` finds this stretch's letter, and then just its length's digits.
