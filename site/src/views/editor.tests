@@ -108,3 +108,27 @@ test "the form opens unticked on unknown time, after a pause or a lapsed tap" {
     expect not opens_ticked(tab, button)
   }
 }
+
+test "Erase takes the entry that was opened, whatever has been typed since" {
+  tab = open_with(weekend)
+  tab.click("No power, 6:00 am to 9:00 am")
+  tab.type("From about", "03:00")
+  tab.click("Erase")
+  expect strip(tab, "Sat 27 Feb") == ["grid 25%", "unknown 50%", "generator 25%"]
+}
+
+test "a gap of several days is filled in just on the day that was tapped, as what was chosen" {
+  (choice, piece) = each(
+    ("Grid", "grid 100%"),
+    ("Generator", "generator 100%"),
+    ("No power", "no_power 100%"),
+    ("Generator and grid", "both 100%"),
+  )
+  tab = open_with([(:grid, 6 * 60), (:unknown, 51 * 60)])
+  tab.click(css("[aria-label='Sun 28 Feb'] .strip button"))
+  tab.click(role(:radio, choice))
+  tab.click("Save")
+  expect strip(tab, "Sat 27 Feb") == ["grid 25%", "unknown 75%"]
+  expect strip(tab, "Sun 28 Feb") == [piece]
+  expect strip(tab, "Mon 1 Mar") == ["unknown 37.5%"]
+}

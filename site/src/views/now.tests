@@ -100,3 +100,15 @@ test "a double click on the answer doesn't press the switch that takes its place
 
   expect status(tab) == ["Light is off", "Since 9:00 am · 13 h"]
 }
+
+test "each step back adds its own length, and Undo takes them back one at a time" {
+  tab = open_tab("/")
+  tab.click("Light off")
+  for step in ["10 min", "30 min", "1 h"] { tab.click("Tapped late by {step}") }
+  for since in ["7:20 am · 1 h 40 min", "8:20 am · 40 min", "8:50 am · 10 min", "9:00 am · 0 min"] {
+    expect status(tab) == ["Light is off", "Since {since}"]
+    tab.click("Undo")
+  }
+
+  expect status(tab)[0] == "What’s on right now?" and tab.is_disabled("Undo")
+}

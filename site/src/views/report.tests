@@ -19,3 +19,11 @@ test "the period limits the pattern and the replay, but not the diary" {
   expect strip(tab, "Mon 22 Feb") == ["grid 25%", "generator 25%", "grid 50%"]
   expect tab.count(css(".entries tbody tr")) == 3
 }
+
+test "the generator's time with the grid on is counted in the period alone" {
+  tab = open_with([(:both, 30), (:grid, 168 * 60), (:both, 20)])
+  tab.click("Battery")
+  expect tab.is_visible("50 min of it with the grid on")
+  tab.click("7 days")
+  expect tab.is_visible("20 min of it with the grid on")
+}

@@ -80,3 +80,14 @@ test "a link holds the whole diary, whichever period is chosen" {
   other = send_from(customer)
   expect totals(other) == ["168 h", "1 h", "0 min", "0 min"]
 }
+
+test "an electrician who keeps a diary sees the customer's, and then his own as it was" {
+  address = weekend_link()
+  electrician = open_tab("/", browser: "electrician")
+  electrician.click("Generator on")
+  wait(10m)
+  electrician.visit(address)
+  expect totals(electrician) == ["30 h", "14 h 15 min", "3 h 45 min", "9 h"]
+  electrician.click("Back to my diary")
+  expect totals(electrician) == ["0 min", "10 min", "0 min", "0 min"]
+}
