@@ -20,8 +20,8 @@ To work on it, with Node 22.15 or later and Chromium:
     stet prove --thorough && stet test --thorough --scripts    # checks it
     stet release                                               # writes the site to site/dist
 
-In site/src, rules/ has the rules, with no vars or views. store.stet, shown.stet and wall_clock.stet
-have the shared state, and views/ draws it.
+In site/src, rules/ has the rules, with no vars or views, and rules/proofs/ their longer lemmas.
+store.stet, shown.stet and wall_clock.stet have the shared state, and views/ draws it.
 
 ## Where the brief was silent
 
@@ -36,7 +36,8 @@ have the shared state, and views/ draws it.
   The rest of that time stays unknown until it's filled in too. An entry from before that time leaves
   the question standing.
 - ***It's still like this* opens ticked** only on the entry that's running. On unknown time it opens
-  unticked, after a lapsed tap as after a pause.
+  unticked, after a lapsed tap as after a pause. It stays as it is while the form is open, even if the
+  tap lapses meanwhile.
 - **Filling in something else up to the present** stops the recording at the entry's end, unless *It's
   still like this* is ticked. That's an entry that differs from the running tap, and ends at or after
   the minute when the form was opened. The time from there is unknown, except what another tab has
@@ -62,39 +63,73 @@ have the shared state, and views/ draws it.
 **Every minute is counted as exactly one of grid, generator, no power or unknown.** It's proved that:
 - a history has no gaps or overlaps, and leaves out no known minute up to now;
 - each of the four totals is the number of minutes of its kind, and they add up to the whole period;
-- the weekly pattern holds just as many minutes of each kind;
-- filling in changes the minutes that it names, and none before them. It changes none after them
-  either, unless it stops the recording or is still going.
+- each minute goes into the pattern once, in its own hour of its own weekday, and the totals for a
+  weekday or an hour are the sums of those boxes.
 
 **Unknown time is never reported as a power cut.** It's proved that:
-- every minute in a cut is known to have had no grid, and the cuts' lengths add up to the number of
-  such minutes;
+- every minute in a cut is known to have had no grid, the cuts' lengths add up to the number of such
+  minutes, and no two cuts overlap or touch;
+- each button sets its own switch, and leaves the other as it was, or off if that was unknown;
 - once the latest tap is over 12 hours old it covers no time, beyond what a correction kept, and a new
   tap never changes the past;
-- filling in, changing and erasing never start a tap or move its time, unless *It's still like this* is
-  ticked;
+- filling in, changing, erasing and *Tapped late by* never start a fresh 12 hours, unless *It's still
+  like this* is ticked;
+- unknown time never counts as the running entry, and nothing does once the tap has lapsed. That the
+  form's box follows this is only tested;
 - what's shown when a tap's time is filled in stays, however much later it's read;
-- after something else is filled in up to the present, the old tap is gone, and a new entry records
-  nothing for the minutes between its end and saving it;
-- answering "Yes, the whole time" changes no past minute that was known.
+- after something else is filled in up to the present, the old tap is gone, and records nothing for
+  the minutes between the entry's end and saving it;
+- filling in any of a lapsed tap's time drops the question;
+- *Yes, the whole time* gives the tap's state to the gap that runs up to now, no further back than the
+  tap or its latest correction, and changes no other minute.
+
+**A correction touches only its own minutes.** It's proved that:
+- the form gives the times and the state that were typed, and accepts any stretch of the past year;
+- filling in changes the minutes that it names, and none before them. It changes none after them
+  either, unless it stops the recording or is still going;
+- erasing makes an entry's minutes unknown, and no others, except that the running entry also loses
+  those that it gained while the form was open;
+- changing an entry fills its new minutes, and makes the rest of its old ones unknown. It touches no
+  other past minute, except those after the point where it stops the recording or is still going;
+- *Tapped late by* gives the present state to just that many minutes before it began, and always
+  leaves some of what came before. That it's offered whenever there's room is only tested.
+
+**A diary keeps each minute as it was.** It's proved that:
+- a link reads back with the same name, start and end, and with each minute's state and whether it was
+  filled in from memory. The claims fix the link's format too, so links that were sent stay readable;
+- a diary that's restored from its link says of each minute before it was sent what it said then,
+  whenever it's read. It has no running tap, and all later time is unknown;
+- a diary's saved form reads back with the same tap, the same state for each minute, and the same
+  known minutes marked as rough. Writing that form as JSON, and storing it, are only tested.
 
 **A battery charges only while power was available, and never beyond its capacity.** It's proved, for
 every stretch of every replay, that:
-- the charge starts at nothing, carries over exactly, and stays between empty and a capacity that's
-  no more than the battery's size;
-- it rises only on the grid, or on the generator if that was chosen, and no faster than the charger;
-- the battery carries the house only in a cut, and gives up at least the load and its losses to do so;
-- it never takes over more generator time than there was.
+- the capacity is 90% of the rated size for lithium, and 50% for lead-acid;
+- the charge starts at nothing, carries over exactly, and stays between empty and that capacity;
+- it rises only on the grid, or on the generator if that was chosen, and then at just the charger's
+  rate until it's full. It doesn't move in unknown time;
+- the battery carries the house only in a cut, and gives up just the load and its losses to do so;
+- it does carry it until it's flat, in the generator's place and, if that was chosen, in the dark. Once
+  it's flat, the generator runs for as long as it really did;
+- the saving is the generator minutes that it carried, which are never more than there were.
 
-It's also proved that *Start a new diary* and *Make it my diary* act only after a yes.
+It's also proved that the best fit is the smallest size that saves at least 90% of what the best one
+does, and that *Start a new diary* and *Make it my diary* act only after a yes.
 
-**Only tested:** which hour and weekday a minute lands in, just how much each battery saves, and how
-a run of taps, entries, erasures and answers adds up (all against slow, plain models); the best fit,
-averages and money; where one cut ends and the next begins; what each button means; the form, and when
-it was opened; which minutes are touched by a yes, a late tap, erasing, or changing an entry; Undo, a
-second tab, saving and links; and all that the page draws, which tests read back and compare with
-figures worked out by hand. Opening offline and a year-long diary were tried by hand, in Chromium.
-Nothing has been tried on a real phone, including waking from sleep and sending by WhatsApp.
+**Where the proofs stop.** All but that last one are about the functions in rules/, one call at a time,
+and say nothing of a call that panics. They don't cover which diary, period, entry or minute the page
+passes in, or what it draws from the answer. They take the phone's clock as right.
+
+**Checked at run time:** a link or a saved diary that can't be read is refused, and the page says so.
+A link has no checksum, so one that's been altered into another valid link can't be noticed.
+
+**Only tested:** how a run of taps, entries, changes, erasures and answers adds up (against a slow,
+plain model); the period, averages and money; how and when the form opens, and its parts of the day;
+that a link that's cut short is refused; Undo, a second tab, and the browser's storage and address;
+taps, forms and links just after the phone wakes, with a fake clock that moves while the timers don't;
+and all that the page draws, which tests read back and compare with figures worked out by hand. Opening
+offline and a year-long diary were tried by hand, in Chromium. Nothing has been tried on a real phone,
+including waking from sleep and sending by WhatsApp.
 
 ## Stet's parts
 
