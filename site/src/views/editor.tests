@@ -1,5 +1,5 @@
 import test_tabs { BrowserTab, css, open_tab, role, wait }
-import ./pages { come_back_after, open_with, strip, weekend }
+import ./pages { come_back_after, open_with, strip, totals, weekend }
 
 with test_tabs
 
@@ -131,4 +131,15 @@ test "a gap of several days is filled in just on the day that was tapped, as wha
   expect strip(tab, "Sat 27 Feb") == ["grid 25%", "unknown 75%"]
   expect strip(tab, "Sun 28 Feb") == [piece]
   expect strip(tab, "Mon 1 Mar") == ["unknown 37.5%"]
+}
+
+test "a form that's left open doesn't turn another tab's pause into a cut" {
+  (first, second) = (open_tab("/"), open_tab("/"))
+  first.click("Light off")
+  wait(10m)
+  first.click("No power, 9:00 am to 9:10 am")
+  second.click("Pause the diary")
+  wait(20m)
+  first.click("Save")
+  expect totals(first) == ["0 min", "0 min", "10 min", "20 min"]
 }

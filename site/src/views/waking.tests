@@ -66,6 +66,28 @@ test "an entry that lapsed in the night opens unticked" {
   expect not tab.is_checked("It’s still like this")
 }
 
+test "a form that was left open on the running entry doesn't bring back a lapsed cut" {
+  tab = tap_and_wait("Light off")
+  tab.click("No power, 9:00 am to 9:30 am")
+  sleep_for(30h)
+  tab.click("Save")
+  expect totals(tab) == ["1 h", "0 min", "30 min", "30 h"]
+  expect status(tab)[0] == "What’s on right now?"
+}
+
+test "the box unticks when the tap lapses, and can be ticked again" {
+  tab = tap_and_wait("Light off")
+  tab.click("No power, 9:00 am to 9:30 am")
+  sleep_for(11h + 29m)
+  stay_awake(1m)
+  expect tab.is_checked("It’s still like this")
+  stay_awake(1m)
+  expect not tab.is_checked("It’s still like this") and tab.value("Until about") == "09:30"
+  tab.click("It’s still like this")
+  tab.click("Save")
+  expect status(tab) == ["Light is off", "Since 9:00 am · 12 h 1 min"]
+}
+
 test "a form that's opened on waking ends now" {
   tab = tap_and_wait("Light off")
   sleep_for(3h)
