@@ -18,3 +18,7 @@ pub fn timeline_of(from: Minute, parts: [(State, Int)]) -> Timeline {
 pub fn parts_of(timeline: Timeline) -> List<(State, Int)> {
   timeline.stretches.map(it => (it.state, Int(it.length())))
 }
+
+pub fn each_minute(timeline: Timeline) -> List<State> {
+  timeline.stretches.flat_map(it => List.filled(it.length(), it.state))
+}

@@ -6,7 +6,7 @@ import ../rules/diary { Diary }
 import ../rules/helpers { timeline_of }
 import ../rules/supply { State }
 
-const start = 20_878 * day + 9 * hour
+pub const start = 20_878 * day + 9 * hour
 
 // These 57 hours run from midnight on Saturday morning until the test starts.
 pub const weekend: List<(State, Int)> = [
@@ -31,6 +31,10 @@ pub fn open_with(parts: [(State, Int)]) -> BrowserTab {
   tab = open_tab("/")
   tab.store(:unsent, "diary", json.encode(diary))
   tab
+}
+
+pub fn saved_diary(tab: BrowserTab) -> Diary {
+  json.try_decode<Diary>(tab.stored(:unsent, "diary") else "") else panic("a diary should be saved")
 }
 
 pub fn come_back_after(tab: BrowserTab, time: Duration) -> BrowserTab {

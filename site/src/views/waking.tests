@@ -1,7 +1,9 @@
 // A sleeping phone stops its timers, so the page wakes up showing the minute that it went to sleep.
 import test_tabs { BrowserTab, open_tab, role, wait }
+import ../rules/helpers { each_minute }
+import ../rules/supply { Switch }
 import ../wall_clock { Phone }
-import ./pages { open_with, send_from, status, totals }
+import ./pages { open_with, saved_diary, send_from, start, status, totals }
 
 shared type FakePhone { time: Moment }
 
@@ -130,4 +132,40 @@ test "the card catches up by itself within a minute" {
   sleep_for(3h)
   stay_awake(1m)
   expect status(tab)[1] == "Since 9:00 am · 3 h 31 min"
+}
+
+type Hours = Int where 0 <= it <= 15
+
+// What may happen while a form is open. The taps are made in another tab.
+type Meanwhile = sleep(Hours) | press(Switch) | pause
+
+test "saving an untouched form says nothing about the time since it was opened" (
+  events: List<Meanwhile>,
+) {
+  set_time_limit(3m)
+  (tab, other) = (tap_and_wait("Light off"), open_tab("/"))
+  tab.click("No power, 9:00 am to 9:30 am")
+  opened_at = start + 30
+  var now = opened_at
+  for event in events {
+    match event {
+      :sleep(hours) => {
+        sleep_for(1h * hours)
+        now += 60 * hours
+      }
+      :press(switch) => click_if_offered(other, switch.label)
+      :pause => click_if_offered(other, "Pause the diary")
+    }
+  }
+
+  before = saved_diary(tab)
+  tab.click("Save")
+  after = saved_diary(tab)
+  expect after.state_now(now) == before.state_now(now)
+  expect each_minute(after.history(now).window(opened_at, now))
+    == each_minute(before.history(now).window(opened_at, now))
+}
+
+fn click_if_offered(tab: BrowserTab, button: Str) {
+  if tab.is_visible(role(:button, button)) and tab.is_enabled(button) { tab.click(button) }
 }
