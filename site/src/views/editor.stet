@@ -34,14 +34,26 @@ pub view Editor() {
 
 view Form(original: Stretch, opened_at: Minute) {
   var typed = Draft(original, is_still_going: store.diary.is_running(original, wall_clock.now))
+  var has_touched_box = false
   var has_tried = false
 
   live replacing = if original.state == :unknown { none } else { some(original) }
 
+  // The tick that the form opens with is nobody's word, so it lasts only while the entry runs.
+  live is_ticked =
+    @typed.is_still_going and (@has_touched_box or store.diary.is_running(original, wall_clock.now))
+  live on_screen = Draft { ..@typed, is_still_going: @is_ticked }
+
+  fn set_box(is_on: Bool) {
+    @typed.is_still_going = is_on
+    @has_touched_box = true
+  }
+
   fn save() {
     @has_tried = true
-    entry = @typed.entry(wall_clock.refresh()) catch _ { return }
-    store.fill_in(entry, @typed.is_still_going, @replacing, opened_at)
+    now = wall_clock.refresh()
+    entry = @on_screen.entry(now) catch _ { return }
+    store.fill_in(entry, @is_ticked, @replacing, opened_at)
     toasts.show("Saved: {entry.state.label}, {words.length(entry.length())}.", kind: :success)
     @opened = none
   }
@@ -57,11 +69,15 @@ view Form(original: Stretch, opened_at: Minute) {
       if @replacing is none { "Fill in missed time" } else { "Change this entry" }
     </h2>
     <StateField state={edit @typed.state}/>
-    <TimeFields typed={edit @typed}/>
-    if @typed.problem(wall_clock.now) is some(problem) {
+    <TimeFields typed={edit @typed} has_end={not @is_ticked}/>
+    <label>
+      <input type="checkbox" checked={@is_ticked} on.change={set_box(checked)}/>
+      "It’s still like this"
+    </label>
+    if @on_screen.problem(wall_clock.now) is some(problem) {
       if @has_tried { <p class="alert danger" role="alert">{problem.message}</p> }
     } else {
-      <Preview typed={@typed} replacing={@replacing}/>
+      <Preview typed={@on_screen} replacing={@replacing}/>
     }
     <footer>
       if @replacing is not none {
@@ -84,7 +100,7 @@ view StateField(edit state: State?) {
   </div>
 }
 
-view TimeFields(edit typed: Draft) {
+view TimeFields(edit typed: Draft, has_end: Bool) {
   <div class="pair">
     <label>
       "Day it began"
@@ -99,13 +115,12 @@ view TimeFields(edit typed: Draft) {
       </button>
     }
   </div>
-  if not @typed.is_still_going {
+  if has_end {
     <div class="pair">
       <label>"Day it ended" <input type="date" value={edit @typed.to_date}/></label>
       <label>"Until about" <input type="time" value={edit @typed.to_time}/></label>
     </div>
   }
-  <label><input type="checkbox" checked={edit @typed.is_still_going}/>"It’s still like this"</label>
 }
 
 view Preview(typed: Draft, replacing: Stretch?) {

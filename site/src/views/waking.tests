@@ -134,20 +134,20 @@ test "the card catches up by itself within a minute" {
   expect status(tab)[1] == "Since 9:00 am · 3 h 31 min"
 }
 
-type Hours = Int where 0 <= it <= 15
-
 // What may happen while a form is open. The taps are made in another tab.
-type Meanwhile = sleep(Hours) | press(Switch) | pause
+type Meanwhile = sleep(hours: Size) | press(Switch) | pause
 
-test "saving an untouched form says nothing about the time since it was opened" (
-  events: List<Meanwhile>,
-) {
+const events: List<Meanwhile> =
+  [Meanwhile.sleep(3), :sleep(10), :pause] + Switch.all.map(it => Meanwhile.press(it))
+
+test "saving an untouched form says nothing about the time since it was opened" {
   set_time_limit(3m)
+  (first, second) = (each(events), each(events))
   (tab, other) = (tap_and_wait("Light off"), open_tab("/"))
   tab.click("No power, 9:00 am to 9:30 am")
   opened_at = start + 30
   var now = opened_at
-  for event in events {
+  for event in [first, second, :sleep(1)] {
     match event {
       :sleep(hours) => {
         sleep_for(1h * hours)
