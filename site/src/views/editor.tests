@@ -143,3 +143,16 @@ test "a form that's left open doesn't turn another tab's pause into a cut" {
   first.click("Save")
   expect totals(first) == ["0 min", "0 min", "10 min", "20 min"]
 }
+
+test "shortening or erasing an entry keeps what another tab has put in its place" {
+  (button, no_power, unknown) = each(("Save", "1 h 45 min", "10 h"), ("Erase", "45 min", "11 h"))
+  (first, second) = (open_with(weekend), open_tab("/"))
+  first.click("No power, 6:00 am to 9:00 am")
+  first.type("Until about", "07:00")
+  second.click("Fill in missed time")  // This offers 8 to 9 am.
+  second.click(role(:radio, "Generator"))
+  second.type("Day it began", "2027-02-27")
+  second.click("Save")
+  first.click(button)
+  expect totals(first) == ["30 h", "15 h 15 min", no_power, unknown]
+}
