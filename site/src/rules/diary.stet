@@ -244,7 +244,7 @@ pub fn Diary.enter(
       (before, after) = ((old self).says(minute, now), @says(minute, now))
       if entry.from <= minute < entry.to {
         after == entry.state
-      } else if earlier.from <= minute < earlier.to {
+      } else if earlier.from <= minute < earlier.to and before == earlier.state {
         after == :unknown
       } else if minute >= earlier.to and (old self).is_running(earlier, now) {
         after == (old @settled).minutes()[minute]
@@ -330,7 +330,16 @@ spec fn records_nothing_new(before: Diary, after: Diary, from: Int, to: Int) -> 
 
 // Makes a stretch's time unknown. If it's the one that's still running, the recording stops.
 pub fn Diary.erase(edit self, stretch: Stretch, now: Minute) {
-  claim every minute in stretch.from..stretch.to { @says(minute, now) == :unknown }
+  claim every minute in stretch.from..stretch.to {
+    (old self).says(minute, now) != stretch.state or @says(minute, now) == :unknown
+  }
+
+  // Whatever else has been put there since the form was opened isn't lost.
+  claim every minute in stretch.from..stretch.to {
+    before = (old self).says(minute, now)
+    before == stretch.state or @says(minute, now) == before
+  }
+
   claim every minute in 0..stretch.from { @says(minute, now) == (old self).says(minute, now) }
 
   // The running entry has grown since its form was opened, and those minutes go with it.
@@ -347,7 +356,7 @@ pub fn Diary.erase(edit self, stretch: Stretch, now: Minute) {
   // What's erased doesn't come back by itself.
   claim if stretch.to <= now {
     every later in now..=end_of_time {
-      every minute in stretch.from..stretch.to { @says(minute, later) == :unknown }
+      every minute in stretch.from..stretch.to { @says(minute, later) == @says(minute, now) }
     }
   }
 
