@@ -88,8 +88,8 @@ store.stet, shown.stet and wall_clock.stet have the shared state, and views/ dra
 - filling in changes the minutes that it names, and none before them. It changes none after them
   either, unless it stops the recording or is still going;
 - erasing makes an entry's minutes unknown, and no others, except that the running entry also loses
-  those that it gained while the form was open;
-- changing an entry fills its new minutes, and makes the rest of its old ones unknown. It touches no
+  those that it gained while the form was open. Minutes that another tab has changed meanwhile stay;
+- changing an entry fills its new minutes, and erases the rest of its old ones that way. It touches no
   other past minute, except those after the point where it stops the recording or is still going;
 - *Tapped late by* gives the present state to just that many minutes before it began, and always
   leaves some of what came before. That it's offered whenever there's room is only tested.

@@ -328,7 +328,7 @@ spec fn records_nothing_new(before: Diary, after: Diary, from: Int, to: Int) -> 
   }
 }
 
-// Makes a stretch's time unknown. If it's the one that's still running, the recording stops.
+// Makes an entry's time unknown. If it's the one that's still running, the recording stops.
 pub fn Diary.erase(edit self, stretch: Stretch, now: Minute) {
   claim every minute in stretch.from..stretch.to {
     (old self).says(minute, now) != stretch.state or @says(minute, now) == :unknown
@@ -351,7 +351,7 @@ pub fn Diary.erase(edit self, stretch: Stretch, now: Minute) {
 
   claim if was_running { @last_tap is none } else { @state_now(now) == old @state_now(now) }
 
-  claim adds_nothing_rough(old @settled, @settled, stretch.to)
+  claim adds_nothing_rough(old @settled, @settled, stretch.from)
 
   // What's erased doesn't come back by itself.
   claim if stretch.to <= now {
@@ -360,8 +360,10 @@ pub fn Diary.erase(edit self, stretch: Stretch, now: Minute) {
     }
   }
 
+  shown = @read(now).between(stretch.from, stretch.to)
   if @is_running(stretch, now) { @last_tap = none }
   @fill_in(Stretch { from: stretch.from, to: stretch.to, state: :unknown }, now)
+  @settled.write_all_but(shown, stretch.state)
 }
 
 // Whether the latest tap is carrying this stretch on. If so, its form opens with "It's still like

@@ -146,6 +146,47 @@ pub fn Timeline.write(edit self, stretch: Stretch) {
   self = written
 }
 
+// Writes each stretch of `part`, except those in the state that's left out.
+pub fn Timeline.write_all_but(edit self, part: Timeline, left_out: State) {
+  require @from <= part.from and part.to <= @to
+  claim @from == old @from and @to == old @to
+  claim has_written(old self, self, part, left_out, part.to)
+
+  for index, stretch in part.stretches {
+    invariant @from == old @from and @to == old @to
+    invariant has_written(
+      old self,
+      self,
+      part,
+      left_out,
+      part.from + minutes_of(part.stretches[..index]).size,
+    )
+
+    proof stretch_is_in_place(part, index)
+
+    if stretch.state != left_out { @write(stretch) }
+  }
+}
+
+spec fn has_written(
+  before: Timeline,
+  after: Timeline,
+  part: Timeline,
+  left_out: State,
+  to: Int,
+) -> Bool {
+  every at in 0..after.to - after.from {
+    in_part = at + after.from - part.from
+    if 0 <= in_part < to - part.from and part.minutes().get(in_part) != left_out {
+      after.minutes().get(at) == part.minutes().get(in_part)
+        and after.roughness().get(at) == part.roughness().get(in_part)
+    } else {
+      after.minutes().get(at) == before.minutes().get(at)
+        and after.roughness().get(at) == before.roughness().get(at)
+    }
+  }
+}
+
 // Returns the first minute that isn't unknown, or the end if there's none.
 pub fn Timeline.first_known(self) -> Minute {
   claim @from <= result <= @to
