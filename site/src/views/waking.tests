@@ -134,6 +134,19 @@ test "the card catches up by itself within a minute" {
   expect status(tab)[1] == "Since 9:00 am · 3 h 31 min"
 }
 
+test "a yes doesn't fill a pause from before a tap that was made by a wrong clock" {
+  tab = tap_and_wait("Light on")
+  tab.click("Pause the diary")
+  sleep_for(120h)
+  Phone.time -= 1000h  // The phone has gone flat, and forgotten the date.
+  tab.click("Light off")
+  Phone.time += 1000h
+  stay_awake(10m)
+  tab.click("Yes, the whole time")
+  expect totals(tab) == ["1 h 30 min", "0 min", "0 min", "120 h 10 min"]
+  expect status(tab)[0] == "Light is off"
+}
+
 // What may happen while a form is open. The taps are made in another tab.
 type Meanwhile = sleep(hours: Size) | press(Switch) | pause
 
