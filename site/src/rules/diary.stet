@@ -398,6 +398,16 @@ pub fn Diary.vouch(edit self, now: Minute) {
     @says(minute, now) == (old self).says(minute, now)
   }
 
+  // An entry from long after the tap shows that the clock was wrong. Then nobody knows when the tap
+  // was made, and any gap may be from before it.
+  claim if old @last_tap is some(tapped) {
+    every known in tapped.runs_from() + 12 * 60..now {
+      if (old self).says(known, now) != :unknown {
+        every minute in 0..now { @says(minute, now) == (old self).says(minute, now) }
+      }
+    }
+  }
+
   // It gives the tap's state to just the minutes that were asked about, and starts a fresh 12
   // hours.
   claim if old @last_tap is some(tapped) {
