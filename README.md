@@ -57,6 +57,8 @@ store.stet, shown.stet and wall_clock.stet have the shared state, and views/ dra
 - **Daily and monthly figures** are for 24 hours and 30 days of known time.
 - **Times are the wall clock's,** so a link reads the same anywhere. Lagos never changes its clocks.
   Where they do change, that night is an hour out.
+- **A tap that's dated over 12 hours before the diary's last entry ends** was made by a wrong clock.
+  *Yes, the whole time* then carries on from now, and leaves the gap to be filled in.
 
 ## The rules, and what's proved
 
@@ -81,7 +83,8 @@ store.stet, shown.stet and wall_clock.stet have the shared state, and views/ dra
   the minutes between the entry's end and saving it;
 - filling in any of a lapsed tap's time drops the question;
 - *Yes, the whole time* gives the tap's state to the gap that runs up to now, no further back than the
-  tap or its latest correction, and changes no other minute.
+  tap or its latest correction, and changes no other minute. It fills nothing if the diary has an entry
+  from over 12 hours after that.
 
 **A correction touches only its own minutes.** It's proved that:
 - the form gives the times and the state that were typed, and accepts any stretch of the past year;

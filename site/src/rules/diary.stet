@@ -432,15 +432,17 @@ pub fn Diary.vouch(edit self, now: Minute) {
 
   // If the phone's clock was wrong at the tap, there may be later entries, which have to stay.
   from = max(tap.runs_from(), @settled.between(0, now).end_of_known())
-  if from < now {
+  is_misdated = from > tap.runs_from() + trust_limit
+  if from < now and not is_misdated {
     @fill_in(Stretch { from, to: now, state: tap.state, is_rough: true }, now)
   }
 }
 
-// Whether a minute is in the latest tap's time, and in the gap that runs up to now.
+// Whether a minute is in the latest tap's time, and in a gap that runs from its 12 hours up to now.
 spec fn Diary.is_asked_about(self, minute: Int, now: Minute) -> Bool {
   tap = @last_tap else return false
-  tap.runs_from() <= minute < now and every since in minute..now { @says(since, now) == :unknown }
+  tap.runs_from() <= minute < now
+    and every since in min(minute, tap.runs_from() + 12 * 60)..now { @says(since, now) == :unknown }
 }
 
 // Whether the present state has lasted since `start`, and no longer.

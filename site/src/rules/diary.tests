@@ -141,10 +141,11 @@ test "saved entries that overlap aren't read" {
 }
 
 test "vouching for a tap that was made by a wrong clock keeps the entries after it" {
+  (behind, gap) = each((720, State.generator), (721, State.unknown), (5000, State.unknown))
   var diary = cut_at_noon()
-  diary.tap(:generator, noon - 5000)
+  diary.tap(:generator, noon - behind)
   diary.vouch(noon + 30)
-  expect parts_of(diary.history(noon + 30)) == [(:grid, 60), (:generator, 30)]
+  expect parts_of(diary.history(noon + 30)) == [(:grid, 60), (gap, 30)]
 }
 
 // The cut from noon, in which an hour of generator was filled in at 5 pm.
