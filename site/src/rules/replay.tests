@@ -100,3 +100,8 @@ test "on the grid's charge alone, a larger battery never saves less" (
   expect replay_with(size, setup, history).saved()
     <= replay_with(size + extra, setup, history).saved()
 }
+
+test "a battery that went flat in the dark has nothing left over for the generator" {
+  history = timeline_of(0, [(:grid, 41), (:no_power, 73), (:grid, 1), (:generator, 2)])
+  expect replay_with(each(900, 910), Setup { load: 604 }, history).saved() == 1
+}
