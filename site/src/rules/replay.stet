@@ -3,6 +3,8 @@ import ./setup { Setup, WattHours }
 import ./supply { State }
 import ./timeline { Stretch, Timeline, minutes_of }
 
+part proofs/replay
+
 // What the battery did during one stretch. It carried the house for the first `carried` minutes,
 // which took it from `before` down to `lowest`, and then it may have charged up to `after`.
 pub data Step { stretch: Stretch, carried: Int, before: Int, lowest: Int, after: Int }
@@ -112,6 +114,24 @@ pub fn replay_with(size: WattHours, setup: Setup, history: Timeline) -> Replay {
   }
 
   Replay { size, capacity, steps }
+}
+
+// With charging from the generator this isn't so, since a generator that's saved charges nothing.
+pub proof fn a_larger_battery_never_saves_less(
+  small: WattHours,
+  large: WattHours,
+  setup: Setup,
+  history: Timeline,
+) {
+  require small <= large and not setup.charges_from_generator
+  claim replay_with(small, setup, history).saved() <= replay_with(large, setup, history).saved()
+
+  larger_stays_ahead(
+    replay_with(small, setup, history),
+    replay_with(large, setup, history),
+    setup,
+    history.stretches.size,
+  )
 }
 
 // The battery starts empty, and each step begins where the last one ended.
