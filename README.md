@@ -51,6 +51,7 @@ store.stet, shown.stet and wall_clock.stet have the shared state, and views/ dra
   Unknown time in the middle makes it two cuts. When recording starts, *Generator on* implies that
   the grid is off, and *Light on* or *Light off* implies that the generator is off.
 - **"Power was available"** means the grid, unless you tick the box for charging from the generator.
+  With that ticked, a larger battery can save less, since a generator that's kept off charges nothing.
 - **A battery** starts empty, and neither charges nor drains in unknown time. It carries a steady
   load through every cut, unless you keep it for the generator's hours. Once it's flat, the generator
   runs for as long as it really did. The default load, charger and fuel cost are guesses to replace.
@@ -111,10 +112,12 @@ every stretch of every replay, that:
 - the charge starts at nothing, carries over exactly, and stays between empty and that capacity;
 - it rises only on the grid, or on the generator if that was chosen, and then at just the charger's
   rate until it's full. It doesn't move in unknown time;
-- the battery carries the house only in a cut, and gives up just the load and its losses to do so;
+- the battery carries the house only in a cut, and gives up just the load and its losses to do so. The
+  part of a minute in which it goes flat is spent, and isn't counted as saved;
 - it does carry it until it's flat, in the generator's place and, if that was chosen, in the dark. Once
   it's flat, the generator runs for as long as it really did;
-- the saving is the generator minutes that it carried, which are never more than there were.
+- the saving is the generator minutes that it carried, which are never more than there were;
+- a larger battery never saves less, unless the generator charges it.
 
 It's also proved that the best fit is the smallest size that saves at least 90% of what the best one
 does, and that *Start a new diary* and *Make it my diary* act only after a yes.

@@ -47,6 +47,6 @@ pub fn charge_line(replay: Replay, setup: Setup, part: Timeline) -> List<(Int, I
 
 fn charge_at(minute: Int, step: Step, setup: Setup) -> Int {
   elapsed = minute - step.stretch.from
-  if elapsed <= step.carried { return step.before - elapsed * setup.draw() }
+  if elapsed < step.carried { return step.before - elapsed * setup.draw() }
   min(step.after, step.lowest + (elapsed - step.carried) * setup.charger)
 }

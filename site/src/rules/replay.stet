@@ -65,14 +65,18 @@ spec fn does_its_part(step: Step, capacity: Int, setup: Setup, has_given_way: Bo
     (state == :generator and not has_given_way) or (state == :no_power and setup.runs_in_every_cut)
   draw = (setup.load * 10 + 8) / 9  // The inverter passes on nine tenths, and this rounds up.
 
-  carries_until_flat = step.carried == step.stretch.to - step.stretch.from or step.lowest < draw
-  wastes_nothing = step.before - step.lowest == step.carried * draw
+  left = step.before - step.carried * draw
+  goes_flat = is_wanted and step.carried < step.stretch.to - step.stretch.from
+  carries_until_flat = if goes_flat {
+    0 <= left < draw and step.lowest == 0
+  } else {
+    step.lowest == left
+  }
+
   charges_until_full = step.after == capacity
     or step.after - step.lowest == minutes_with_power(step, setup) * setup.charger
 
-  wastes_nothing
-    and charges_until_full
-    and if is_wanted { carries_until_flat } else { step.carried == 0 }
+  carries_until_flat and charges_until_full and (is_wanted or step.carried == 0)
 }
 
 // Whether the generator had taken over from a flat battery as a step began.
@@ -171,7 +175,9 @@ fn step_through(
   }
 
   carried = if is_needed { min(stretch.length(), before / setup.draw()) } else { 0 }
-  lowest = before - carried * setup.draw()
+
+  // A battery that goes flat spends its last part of a minute too, and gets no credit for that.
+  lowest = if is_needed { max(0, before - stretch.length() * setup.draw()) } else { before }
   gain = if can_charge { (stretch.length() - carried) * setup.charger } else { 0 }
   Step { stretch, carried, before, lowest, after: min(capacity, lowest + gain) }
 }

@@ -62,6 +62,9 @@ fn slow_replay(size: Int, setup: Setup, minutes: [State]) -> (Int, Int, Int) {
   draw = (setup.load * 10 + 8) / 9
   var saved = 0, lit = 0, charge = 0, is_generator_on = false
   for state in minutes {
+    is_wanted = (state == :generator and not is_generator_on)
+      or (state == :no_power and setup.runs_in_every_cut)
+    if is_wanted and charge < draw { charge = 0 }
     is_generator_on = state == :generator and (is_generator_on or charge < draw)
     if state is :grid | :both or (is_generator_on and setup.charges_from_generator) {
       charge = min(capacity, charge + setup.charger)

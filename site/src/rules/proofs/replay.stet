@@ -16,6 +16,38 @@ proof fn larger_stays_ahead(small: Replay, large: Replay, setup: Setup, count: S
   claim minutes_carried(small.steps[..count], :generator)
     <= minutes_carried(large.steps[..count], :generator)
   claim count == 0 or small.steps[count - 1].after <= large.steps[count - 1].after
+  claim if follows_a_flat_battery(small.steps, count) { small.steps[count - 1].after == 0 }
+  claim if follows_a_flat_battery(large.steps, count) { large.steps[count - 1].after == 0 }
 
-  if count > 0 { larger_stays_ahead(small, large, setup, count - 1) }
+  if count == 0 { return }
+  last = count - 1
+  larger_stays_ahead(small, large, setup, last)
+  prove small.steps.map(it => it.stretch)[last] == large.steps.map(it => it.stretch)[last]
+  step_stays_ahead(
+    small.steps[last],
+    small.capacity,
+    follows_a_flat_battery(small.steps, last),
+    large.steps[last],
+    large.capacity,
+    follows_a_flat_battery(large.steps, last),
+    setup,
+  )
+}
+
+proof fn step_stays_ahead(
+  small: Step,
+  small_capacity: Int,
+  is_small_flat: Bool,
+  large: Step,
+  large_capacity: Int,
+  is_large_flat: Bool,
+  setup: Setup,
+) {
+  require small.stretch == large.stretch and not setup.charges_from_generator
+  require small_capacity <= large_capacity and small.before <= large.before
+  require (not is_small_flat or small.before == 0) and (not is_large_flat or large.before == 0)
+  require is_lawful(small, small_capacity, setup) and is_lawful(large, large_capacity, setup)
+  require does_its_part(small, small_capacity, setup, is_small_flat)
+  require does_its_part(large, large_capacity, setup, is_large_flat)
+  claim small.carried <= large.carried and small.after <= large.after
 }
