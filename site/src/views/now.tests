@@ -112,3 +112,15 @@ test "each step back adds its own length, and Undo takes them back one at a time
 
   expect status(tab)[0] == "What’s on right now?" and tab.is_disabled("Undo")
 }
+
+test "a tap soon after a yes can be moved back into the time that was vouched for" {
+  var tab = open_tab("/")
+  tab.click("Light off")
+  tab = come_back_after(tab, 13h)
+  tab.click("Yes, the whole time")
+  wait(2m)
+  tab.click("Light on")
+  expect tab.is_enabled("Tapped late by 10 min")
+  tab.click("Tapped late by 10 min")
+  expect status(tab) == ["Light is on", "Since 9:52 pm · 10 min"]
+}
