@@ -478,6 +478,14 @@ pub fn Diary.backdated(self, minutes: Size, now: Minute) -> Stretch? {
     every minute in moved.from..moved.to { @says(minute, now) == @says(moved.from - 1, now) }
   }
 
+  // It's refused only if what came before didn't last that long.
+  claim if result is none and @state_now(now) != :unknown and minutes > 0 {
+    every start in minutes + 1..=now {
+      not @began_at(start, now)
+        or any minute in start - minutes - 1..start { @says(minute, now) != @says(start - 1, now) }
+    }
+  }
+
   state = @state_now(now)
   if state == :unknown or minutes == 0 { return none }
   before = try @read(now).between(0, now).last_other_than(state)
