@@ -96,7 +96,7 @@ store.stet, shown.stet and wall_clock.stet have the shared state, and views/ dra
 - changing an entry fills its new minutes, and erases the rest of its old ones that way. It touches no
   other past minute, except those after the point where it stops the recording or is still going;
 - *Tapped late by* gives the present state to just that many minutes before it began, and always
-  leaves some of what came before. That it's offered whenever there's room is only tested.
+  leaves some of what came before. It's refused only when there's no room for that, or no tap is running.
 
 **A diary keeps each minute as it was.** It's proved that:
 - a link reads back with the same name, start and end, and with each minute's state and whether it was

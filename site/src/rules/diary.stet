@@ -462,7 +462,7 @@ pub fn Diary.changed_at(self, now: Minute) -> Minute {
 }
 
 // Returns what to fill in if the latest change really came `minutes` before it was tapped. It's
-// none if that would swallow the entry before.
+// none if that would swallow all of what came before.
 pub fn Diary.backdated(self, minutes: Size, now: Minute) -> Stretch? {
   claim if result is some(moved) {
     moved.state == @state_now(now)
@@ -488,8 +488,12 @@ pub fn Diary.backdated(self, minutes: Size, now: Minute) -> Stretch? {
 
   state = @state_now(now)
   if state == :unknown or minutes == 0 { return none }
-  before = try @read(now).between(0, now).last_other_than(state)
-  if before.length() <= minutes { return none }
+  past = @read(now).between(0, now)
+  before = try past.last_other_than(state)
+
+  // What came before may be several stretches, if some of it is rough.
+  began = past.between(0, before.to).last_other_than(before.state)?.to else 0
+  if before.to - began <= minutes { return none }
   Stretch { from: before.to - minutes, to: before.to, state, is_rough: true }
 }
 
