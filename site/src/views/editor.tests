@@ -156,3 +156,13 @@ test "shortening or erasing an entry keeps what another tab has put in its place
   first.click(button)
   expect totals(first) == ["30 h", "15 h 15 min", no_power, unknown]
 }
+
+test "choosing a part of the day that isn't over leaves the box ticked" {
+  (day, is_ticked) = each(("2027-03-01", true), ("2027-02-28", false))
+  tab = open_tab("/")
+  tab.click("Fill in missed time")
+  tab.click("It’s still like this")
+  tab.type("Day it began", day)
+  tab.click("Morning")
+  expect tab.is_checked("It’s still like this") == is_ticked
+}
