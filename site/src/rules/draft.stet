@@ -67,6 +67,11 @@ pub fn Draft.move_to(edit self, date: time.Date?) {
 }
 
 pub fn Draft.choose(edit self, part: PartOfDay, now: Minute) {
+  // It never ticks the box, and unticks it only to give an end that has passed.
+  claim if @is_still_going != old @is_still_going {
+    not @is_still_going and any end in 0..now { is_typed_as(end, @to_date, @to_time) }
+  }
+
   midnight = (@from_date else date_of(now)).day_number() * day
   from = Minute.of(midnight + part.from * hour) else return
   end = Minute.of(midnight + part.to * hour) else return
