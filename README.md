@@ -38,6 +38,7 @@ store.stet, shown.stet and wall_clock.stet have the shared state, and views/ dra
 - ***It's still like this* opens ticked** only on the entry that's running. On unknown time it opens
   unticked, after a lapsed tap as after a pause. If the entry stops running while the form is open,
   because the tap lapses or through another tab, that tick goes. One that you make yourself stays.
+  Choosing a part of the day that's over, such as *Morning* at 3 pm, unticks the box.
 - **Filling in something else up to the present** stops the recording at the entry's end, unless *It's
   still like this* is ticked. That's an entry that differs from the running tap, and ends at or after
   the minute when the form was opened. The time from there is unknown, except what another tab has

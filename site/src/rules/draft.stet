@@ -76,7 +76,8 @@ pub fn Draft.choose(edit self, part: PartOfDay, now: Minute) {
   from = Minute.of(midnight + part.from * hour) else return
   end = Minute.of(midnight + part.to * hour) else return
   to = if from < now { min(end, now) } else { end }
-  self = Draft(Stretch { from, to, state: @state else :unknown })
+  is_still_going = @is_still_going and to >= now
+  self = Draft(Stretch { from, to, state: @state else :unknown }, is_still_going: is_still_going)
 }
 
 pub fn Draft.entry(self, now: Minute) -> Stretch {
