@@ -8,7 +8,8 @@ experimental.
 ## Using it
 
 - **Diary.** Tap *Light on*, *Light off*, *Generator on* or *Generator off* at each change, and pause
-  when you go out. Tap any part of a day to fill it in roughly, or to correct it.
+  when you go out. Tap any part of a day to fill it in roughly, or to correct it. *Undo* takes back
+  the diary's last change, and *Redo*, in the menu, puts it back. Both last until the page is closed.
 - **Pattern** has the totals, the cuts, and the supply by hour and weekday.
 - **Battery** compares seven sizes, and one of your own, for the load that you give it.
 - **Send** makes a link that holds the whole diary. The electrician can read it without touching his

@@ -16,6 +16,7 @@ pub live diary = @slot.value
 pub live history = @diary.history(wall_clock.now)
 pub live is_unreadable = @slot.is_unreadable
 pub live can_undo = @versions.can_undo()
+pub live can_redo = @versions.can_redo()
 
 fn change(make_change: pure fn(edit Diary, Minute)) {
   now = wall_clock.refresh()
@@ -31,6 +32,11 @@ fn change(make_change: pure fn(edit Diary, Minute)) {
 pub fn undo_last() {
   var restored = copy @diary
   if @versions.undo(edit restored) { @slot.set(restored) }
+}
+
+pub fn redo_last() {
+  var restored = copy @diary
+  if @versions.redo(edit restored) { @slot.set(restored) }
 }
 
 pub fn press(switch: Switch) {

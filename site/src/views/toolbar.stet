@@ -2,6 +2,7 @@
 import icons { Icon }
 import widgets/dialog
 import widgets/menus
+import widgets/toasts
 import ../rules/diary { Diary }
 import ../store
 import ../wall_clock
@@ -21,6 +22,12 @@ action start_over() {
   }
 }
 
+// What's undone may not be on the screen.
+fn undo() {
+  store.undo_last()
+  toasts.show("The diary’s last change is undone. Redo is in the menu.")
+}
+
 pub view Toolbar() {
   var is_sending = false
 
@@ -29,12 +36,7 @@ pub view Toolbar() {
     @is_sending = true
   }
 
-  <button
-    class="ghost"
-    aria-label="Undo"
-    disabled={not store.can_undo}
-    on.click={store.undo_last()}
-  >
+  <button class="ghost" aria-label="Undo" disabled={not store.can_undo} on.click={undo()}>
     <Icon name={icons.undo_2}/><span class="wide-only">"Undo"</span>
   </button>
   <button class="ghost" disabled={store.diary.is_empty()} on.click={start_sending()}>
@@ -42,6 +44,9 @@ pub view Toolbar() {
   </button>
   <menus.Menu class="ghost icon" aria-label="More">
     view label() { <Icon name={icons.ellipsis_vertical}/> }
+    <menus.MenuItem disabled={not store.can_redo} on.click={store.redo_last()}>
+      "Redo"
+    </menus.MenuItem>
     <menus.MenuLink href="#example">"See an example"</menus.MenuLink>
     <menus.MenuItem disabled={store.diary.is_empty()} on.click={start_over()}>
       "Start a new diary"
