@@ -37,6 +37,12 @@ test "a link that was cut short shows no diary at all" {
   expect tab.is_visible("Pattern")
 }
 
+test "a link that stops at its first dot doesn't pass the reader's diary off as the sender's" {
+  electrician = open_with(weekend)
+  electrician.visit("/#diary")
+  expect electrician.is_visible("This link can’t be read") and not electrician.is_visible("Pattern")
+}
+
 test "there's nothing to send from an empty diary" { expect open_tab("/").is_disabled("Send") }
 
 test "a backup replaces the diary only after a yes, and can be carried on" {
