@@ -31,8 +31,12 @@ test "the electrician sees the customer's figures, days later and in another tim
 
 test "a link that was cut short shows no diary at all" {
   address = weekend_link()
-  tab = open_tab(address.first_bytes(address.size - 3))
-  expect tab.is_visible("This link can’t be read") and not tab.is_visible("Pattern")
+  tab = open_blank_tab()
+  for size in "/#d".size..address.size {
+    tab.visit(address.first_bytes(size))
+    expect tab.is_visible("This link can’t be read") and not tab.is_visible("Pattern")
+  }
+
   tab.click("Back to my diary")
   expect tab.is_visible("Pattern")
 }
