@@ -29,7 +29,7 @@ pub live guest: Guest? = if router.fragment() == "example" {
     .map(sent => Guest { title: title_of(sent.name), history: sent.history })
 }
 
-pub live is_link_broken = @guest is none and router.fragment().starts_with(link.prefix)
+pub live is_link_broken = @guest is none and link.begins_like_one(router.fragment())
 
 pub live whole = @guest?.history else store.history
 pub live history = @whole.between(max(@whole.from, @whole.to - @period.minutes), @whole.to)

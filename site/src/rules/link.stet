@@ -8,7 +8,7 @@ import ./timeline { Stretch, Timeline, minutes_of, roughness_of, stretch_is_in_p
 
 part proofs/link
 
-pub const prefix = "diary."
+const prefix = "diary."
 
 const digits = ascii_set("0123456789")
 
@@ -91,6 +91,11 @@ fn encode_stretch(stretch: Stretch) -> Text {
 
   code = "{letter(stretch.state)}{stretch.length()}"
   if stretch.is_rough { code.upper_ascii() } else { code }
+}
+
+// Whether this was meant as a link, however little of it is left.
+pub fn begins_like_one(code: Str) -> Bool {
+  not code.is_empty() and (code.starts_with(prefix) or prefix.starts_with(code))
 }
 
 // The lengths have to add up to the end that's given last, so a link that's cut short isn't read.
