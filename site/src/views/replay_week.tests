@@ -1,4 +1,4 @@
-import test_tabs { BrowserTab, css }
+import test_tabs { BrowserTab, css, role, wait }
 import ./pages { open_with, strip, weekend }
 
 with test_tabs
@@ -26,4 +26,13 @@ test "a battery that goes flat after midnight hands over to the generator there"
   tab.click(css("[data-size='2000']"))
   expect strip(tab, "Mon 1 Mar") == ["battery 6.25%", "generator 6.25%", "no_power 25%"]
   expect graph(tab, "Mon 1 Mar") == "0,100 0,59 90,100 180,100 540,100 540,100"
+}
+
+test "the keyboard can find out when the battery went flat" {
+  tab = open_with(weekend)
+  tab.click("Battery")
+  tab.click(css("[data-size='1000']"))
+  tab.press_in("Also charge it from the generator", "tab")
+  wait(1s)
+  expect tab.texts(role(:tooltip)) == ["On battery, 6:00 am to 7:48 am"]
 }
