@@ -1,4 +1,5 @@
 import test_tabs { css }
+import ./rules/supply { State }
 import ./views/pages { open_with, weekend }
 
 with test_tabs
@@ -15,4 +16,13 @@ test "every screen fits a small phone" {
 test "nothing that's clicked or typed at random makes the page panic" {
   set_time_limit(3m)
   open_with(weekend).run_random_steps(150)
+}
+
+test "each tooltip is reached by Tab, or is about a stretch that Entries lists" {
+  tab = open_with(weekend)
+  listed = State.all.map(it => "[data-tip^='{it.label},']").join(", ")
+  for each_screen in Screen.all {
+    tab.click(each_screen.label)
+    expect tab.count(css("[data-tip]:not([tabindex='0'], {listed})")) == 0
+  }
 }
