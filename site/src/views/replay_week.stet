@@ -21,6 +21,7 @@ pub view ReplayWeek(history: Timeline, replay: Replay, setup: Setup) {
               class="is-{if piece.is_carried { "battery" } else { piece.state.name }}"
               style.width="{percent_of_day(piece.to - piece.from)}%"
               role="img"
+              tabindex={if piece.is_carried { some(0) } else { none }}
               aria-label={describe(piece)}
               data-tip={describe(piece)}
             ></span>
