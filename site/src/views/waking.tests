@@ -119,6 +119,14 @@ test "a link that's made on waking runs until now" {
   expect totals(send_from(tab)) == ["1 h", "0 min", "3 h 30 min", "0 min"]
 }
 
+test "a link that's copied on waking, from a dialog that was left open, runs until now" {
+  tab = tap_and_wait("Light off")
+  tab.click("Send")
+  sleep_for(3h)
+  tab.click("Copy link")
+  expect (tab.copied() else "").ends_with(".g60n210.{start + 210}")
+}
+
 test "the card catches up as soon as it's shown" {
   tab = tap_and_wait("Light off")
   sleep_for(13h)
