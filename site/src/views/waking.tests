@@ -127,6 +127,19 @@ test "a link that's copied on waking, from a dialog that was left open, runs unt
   expect (tab.copied() else "").ends_with(".g60n210.{start + 210}")
 }
 
+test "the link catches up as any of its controls is pressed, by a pointer or a key" {
+  (control, is_pointer) = (each("WhatsApp", "Copy link", "Link"), each(true, false))
+  tab = tap_and_wait("Light off")
+  tab.click("Send")
+  tab.focus(control)
+  sleep_for(3h)
+  tab.hover(control)
+  if is_pointer { tab.pointer_down() } else { tab.key_down("ctrl") }
+  for address in [tab.value("Link"), tab.attribute("WhatsApp", "href") else ""] {
+    expect address.ends_with(".g60n210.{start + 210}")
+  }
+}
+
 test "the card catches up as soon as it's shown" {
   tab = tap_and_wait("Light off")
   sleep_for(13h)
