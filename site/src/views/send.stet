@@ -5,6 +5,7 @@ import widgets/dialog
 import widgets/toasts
 import ../rules/link { Sent }
 import ../store
+import ../wall_clock
 
 var name = ""
 
@@ -29,7 +30,8 @@ pub view SendDialog(on.close) {
   }
 
   <dialog.Dialog aria-labelledby="send-title" on.close={on.close()}>
-    <div class="stack">
+    // The link runs until now, and the phone may have slept since this was drawn.
+    <div class="stack" on.pointerdown={wall_clock.refresh()} on.keydown={wall_clock.refresh()}>
       <h2 id="send-title">"Send your diary"</h2>
       <p class="muted">
         "The link holds everything you’ve recorded up to now, and anyone who has it can read that. "
