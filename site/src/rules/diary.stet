@@ -567,6 +567,8 @@ pub Diary is StandIn {
     var settled = Timeline.starting(0)
     for index, entry in saved.entries {
       invariant settled.from == 0 and settled.to == (saved.entries[..index].last()?.to else 0)
+
+      // The entries so far are just the known time so far.
       invariant lists_known_time(saved.entries[..index], settled)
 
       if entry.from < settled.to { return none }

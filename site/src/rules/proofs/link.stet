@@ -26,7 +26,7 @@ proof fn link_has_its_fields(sent: Sent) {
 
   // No field has a dot in it, so the link splits at just these three.
   parts_join(name, '.', from)
-  parts_join(name + ['.'] + from, '.', stretches)
+  parts_join(name + ['.'] + from, '.', stretches)  // This is the second dot.
   parts_join(name + ['.'] + from + ['.'] + stretches, '.', to)
 }
 

@@ -22,7 +22,6 @@ proof fn larger_stays_ahead(small: Replay, large: Replay, setup: Setup, count: S
   if count == 0 { return }
   last = count - 1
   larger_stays_ahead(small, large, setup, last)
-  prove small.steps.map(it => it.stretch)[last] == large.steps.map(it => it.stretch)[last]
   step_stays_ahead(
     small.steps[last],
     small.capacity,
