@@ -63,6 +63,18 @@ store.stet, shown.stet and wall_clock.stet have the shared state, and views/ dra
 - **A tap that's dated over 12 hours before the diary's last entry ends** was made by a wrong clock.
   *Yes, the whole time* then carries on from now, and leaves the gap to be filled in.
 
+## Open questions
+
+- **Should the page distrust the phone's clock?** A cut that's tapped while the date is a day ahead is
+  hidden once the date is put right, and shows up as a cut when that day comes, unless a tap covers it.
+  Dropping future entries would stop that, but would wipe a diary whenever the clock fell behind.
+- **Should a yes have a limit?** A wrong date goes unnoticed unless there's a later entry to show it.
+  So *Yes, the whole time* can fill a year, if a diary's first tap was dated a year early.
+- **Should a link have a checksum?** Changing one letter turns grid time into a cut. A checksum needs a
+  second format, and would catch accidents but not someone who means it.
+- **Should *Night* mean last night?** It means the night that begins on the form's day, so in the
+  morning it's refused as still to come, until that day is changed.
+
 ## The rules, and what's proved
 
 **Every minute is counted as exactly one of grid, generator, no power or unknown.** It's proved that:
@@ -86,7 +98,7 @@ store.stet, shown.stet and wall_clock.stet have the shared state, and views/ dra
   the minutes between the entry's end and saving it;
 - filling in any of a lapsed tap's time drops the question;
 - *Yes, the whole time* gives the tap's state to the gap that runs up to now, no further back than the
-  tap or its latest correction, and changes no other minute. It fills nothing if the diary has an entry
+  tap or its latest correction, and changes no other minute. It fills nothing if the diary shows an entry
   from over 12 hours after that.
 
 **A correction touches only its own minutes.** It's proved that:
@@ -94,7 +106,8 @@ store.stet, shown.stet and wall_clock.stet have the shared state, and views/ dra
 - filling in changes the minutes that it names, and none before them. It changes none after them
   either, unless it stops the recording or is still going;
 - erasing makes an entry's minutes unknown, and no others, except that the running entry also loses
-  those that it gained while the form was open. Minutes that another tab has changed meanwhile stay;
+  those that it gained while the form was open. Minutes that have been given another state meanwhile,
+  as by another tab, stay;
 - changing an entry fills its new minutes, and erases the rest of its old ones that way. It touches no
   other past minute, except those after the point where it stops the recording or is still going;
 - *Tapped late by* gives the present state to just that many minutes before it began, and always
@@ -133,7 +146,7 @@ A link has no checksum, so one that's been altered into another valid link can't
 
 **Only tested:** how a run of taps, entries, changes, erasures and answers adds up (against a slow,
 plain model); the period, averages and money; how and when the form opens, and its parts of the day;
-that a link that's cut short is refused; Undo, a second tab, and the browser's storage and address;
+that a link that's cut short is refused; Undo and Redo, a second tab, the browser's storage and address;
 taps, forms and links just after the phone wakes, with a fake clock that moves while the timers don't;
 and all that the page draws, which tests read back and compare with figures worked out by hand. Opening
 offline and a year-long diary were tried by hand, in Chromium. Nothing has been tried on a real phone,
