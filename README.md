@@ -135,7 +135,8 @@ every stretch of every replay, that:
 - a larger battery never saves less, unless the generator charges it.
 
 It's also proved that the best fit is the smallest size that saves at least 90% of what the best one
-does, and that *Start a new diary* and *Make it my diary* act only after a yes.
+does, and that *Start a new diary* and *Make it my diary* act only after a yes. *Redo* repeats one that
+was undone without asking again.
 
 **Where the proofs stop.** All but that last one are about the functions in rules/, one call at a time,
 and say nothing of a call that panics. They don't cover which diary, period, entry or minute the page
