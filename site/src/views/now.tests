@@ -1,5 +1,5 @@
-import test_tabs { css, open_blank_tab, open_tab, wait }
-import ./pages { come_back_after, status }
+import test_tabs { css, open_blank_tab, open_tab, role, wait }
+import ./pages { come_back_after, open_with, status, totals }
 
 with test_tabs
 
@@ -60,6 +60,28 @@ test "after twelve hours the page asks, and a yes keeps the time" {
   tab.click("Undo")
   tab.click("Yes, the whole time")
   expect status(tab) == ["Light is off", "Since Mon 1 Mar, 9:00 am · 16 h"]
+}
+
+test "a tap that's just 72 hours old is still asked about" {
+  var tab = open_with([(:grid, 60)])
+  tab.click("Light off")
+  tab = come_back_after(tab, 72h)
+  expect status(tab)[0] == "Has it stayed the same?"
+  tab.click("Yes, the whole time")
+  expect totals(tab) == ["1 h", "0 min", "72 h", "0 min"]
+}
+
+test "a minute later there's no yes, and the gap has to be filled in" {
+  var tab = open_with([(:grid, 60)])
+  tab.click("Light off")
+  tab = come_back_after(tab, 72h + 1m)
+  expect status(tab)[0] == "What’s on right now?" and not tab.is_visible("Yes, the whole time")
+  expect totals(tab) == ["1 h", "0 min", "0 min", "72 h 1 min"]
+  tab.click("Fill in Mon 1 Mar, 9:00 am")
+  tab.click(role(:radio, "No power"))
+  tab.type("Until about", "09:00")
+  tab.click("Save")
+  expect totals(tab) == ["1 h", "0 min", "72 h", "1 min"]
 }
 
 test "two tabs keep one diary, and neither can undo the other's tap" {

@@ -168,6 +168,25 @@ test "a yes doesn't fill a pause from before a tap that was made by a wrong cloc
   expect status(tab)[0] == "Light is off"
 }
 
+test "a tap that was dated a year early can't make that year a cut" {
+  tab = open_tab("/")
+  Phone.time -= 8760h
+  tab.click("Light off")
+  Phone.time += 8760h
+  stay_awake(1m)
+  expect status(tab)[0] == "What’s on right now?" and not tab.is_visible("Yes, the whole time")
+  expect totals(tab) == ["0 min", "0 min", "0 min", "8,760 h 1 min"]
+}
+
+test "a yes that's too late, on a card that hadn't caught up, records from now" {
+  tab = tap_and_wait("Light off")
+  stay_awake(12h + 30m)
+  sleep_for(83h)
+  tab.click("Yes, the whole time")
+  expect status(tab) == ["Light is off", "Since 9:00 am · 0 min"]
+  expect totals(tab) == ["1 h", "0 min", "0 min", "96 h"]
+}
+
 // What may happen while a form is open. The taps are made in another tab.
 type Meanwhile = sleep(hours: Size) | press(Switch) | pause
 
