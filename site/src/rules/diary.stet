@@ -398,6 +398,14 @@ pub fn Diary.vouch(edit self, now: Minute) {
     @says(minute, now) == (old self).says(minute, now)
   }
 
+  // A tap that's over 72 hours old may have had a wrong date, so a yes fills nothing, however much
+  // later the diary is read.
+  claim if old @last_tap is some(tapped) and now > tapped.at + 72 * 60 {
+    every later in now..=end_of_time {
+      every minute in 0..now { @says(minute, later) == (old self).says(minute, now) }
+    }
+  }
+
   // An entry from long after the tap shows that the clock was wrong. Then nobody knows when the tap
   // was made, and any gap may be from before it.
   claim if old @last_tap is some(tapped) {
