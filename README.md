@@ -30,6 +30,9 @@ store.stet, shown.stet and wall_clock.stet have the shared state, and views/ dra
   the page asks whether things stayed the same. Only the four buttons, *Yes, the whole time* and saving
   with *It's still like this* ticked start a fresh 12 hours. A change that's missed within those hours
   can't be noticed, and has to be filled in.
+- **The page asks only until the tap itself is 72 hours old,** since its date may have been wrong. After
+  that the card asks "What's on right now?", and the gap stays unknown unless it's filled in. A later
+  yes, on a card that hadn't caught up, fills nothing and records from now.
 - **Correcting time since a tap that's still believed** shows that you've looked at it, so what the
   diary shows up to that moment stays. The tap carries on until its own 12 hours are up. Then just the
   time since the correction is unknown, and *Yes, the whole time* fills that.
@@ -68,8 +71,6 @@ store.stet, shown.stet and wall_clock.stet have the shared state, and views/ dra
 - **Should the page distrust the phone's clock?** A cut that's tapped while the date is a day ahead is
   hidden once the date is put right, and shows up as a cut when that day comes, unless a tap covers it.
   Dropping future entries would stop that, but would wipe a diary whenever the clock fell behind.
-- **Should a yes have a limit?** A wrong date goes unnoticed unless there's a later entry to show it.
-  So *Yes, the whole time* can fill a year, if a diary's first tap was dated a year early.
 - **Should a link have a checksum?** Changing one letter turns grid time into a cut. A checksum needs a
   second format, and would catch accidents but not someone who means it.
 - **Should *Night* mean last night?** It means the night that begins on the form's day, so in the
@@ -99,7 +100,8 @@ store.stet, shown.stet and wall_clock.stet have the shared state, and views/ dra
 - filling in any of a lapsed tap's time drops the question;
 - *Yes, the whole time* gives the tap's state to the gap that runs up to now, no further back than the
   tap or its latest correction, and changes no other minute. It fills nothing if the diary shows an entry
-  from over 12 hours after that.
+  from over 12 hours after that, or if the tap is over 72 hours old;
+- a tap is in question just when it's over 12 hours old and at most 72, or is dated over 12 hours ahead.
 
 **A correction touches only its own minutes.** It's proved that:
 - the form gives the times and the state that were typed, and accepts any stretch of the past year;

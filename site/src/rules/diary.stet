@@ -10,6 +10,9 @@ part proofs/diary
 // nobody knows when, so the time that the tap was covering is unknown until someone vouches for it.
 pub const trust_limit = 12 * hour
 
+// Nobody can vouch for a tap that's older than this, since its date may have been wrong.
+const vouching_limit = 72 * hour
+
 // Correcting some of a tap's time settles all of it so far. `corrected_at` is when that last
 // happened.
 pub data Tap { at: Minute, state: State, corrected_at: Minute? = none }
@@ -27,6 +30,8 @@ pub fn Tap.has_lapsed(self, now: Minute) -> Bool {
 
   (now - @at).abs() > trust_limit
 }
+
+fn Tap.is_too_old_to_vouch_for(self, now: Minute) -> Bool { now - @at > vouching_limit }
 
 pub type Diary { pub readonly settled: Timeline, pub readonly last_tap: Tap? = none }
   where settled.from == 0 and settled.to == end_of_time
@@ -387,6 +392,19 @@ pub fn Diary.is_running(self, stretch: Stretch, now: Minute) -> Bool {
   @last_tap is some(tap) and stretch.from <= tap.runs_from() <= stretch.to
 }
 
+// Returns the latest tap, if it's time to ask whether things have stayed the same since.
+pub fn Diary.tap_in_question(self, now: Minute) -> Tap? {
+  claim if @last_tap is some(latest)
+      and (12 * 60 < now - latest.at <= 72 * 60 or now < latest.at - 12 * 60) {
+    result == latest
+  } else {
+    result is none
+  }
+
+  tap = try @last_tap
+  if tap.has_lapsed(now) and not tap.is_too_old_to_vouch_for(now) { tap } else { none }
+}
+
 // Vouches, from memory, that nothing has changed since the latest tap, or since its correction.
 pub fn Diary.vouch(edit self, now: Minute) {
   claim every minute in 0..now {
@@ -437,6 +455,7 @@ pub fn Diary.vouch(edit self, now: Minute) {
 
   tap = @last_tap else return
   @tap(tap.state, now)
+  if tap.is_too_old_to_vouch_for(now) { return }
 
   // If the phone's clock was wrong at the tap, there may be later entries, which have to stay.
   from = max(tap.runs_from(), @settled.between(0, now).end_of_known())
@@ -446,10 +465,11 @@ pub fn Diary.vouch(edit self, now: Minute) {
   }
 }
 
-// Whether a minute is in the latest tap's time, and in a gap that runs from its 12 hours up to now.
+// Whether a minute is in the time of a tap from the last 72 hours, and in a gap that runs from its
+// 12 hours up to now.
 spec fn Diary.is_asked_about(self, minute: Int, now: Minute) -> Bool {
   tap = @last_tap else return false
-  tap.runs_from() <= minute < now
+  tap.runs_from() <= minute < now <= tap.at + 72 * 60
     and every since in min(minute, tap.runs_from() + 12 * 60)..now { @says(since, now) == :unknown }
 }
 

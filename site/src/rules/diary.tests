@@ -141,7 +141,8 @@ test "saved entries that overlap aren't read" {
 }
 
 test "vouching for a tap that was made by a wrong clock keeps the entries after it" {
-  (behind, gap) = each((720, State.generator), (721, State.unknown), (5000, State.unknown))
+  (behind, gap) =
+    each((720, State.generator), (721, State.unknown), (4000, State.unknown), (5000, State.unknown))
   var diary = cut_at_noon()
   diary.tap(:generator, noon - behind)
   diary.vouch(noon + 30)
@@ -184,6 +185,14 @@ test "a yes doesn't bring back time that was erased" {
   diary.erase(entry, noon + 300)
   diary.vouch(noon + 800)
   expect since_noon(diary, 800) == [(:no_power, 240), (:unknown, 60), (:no_power, 500)]
+}
+
+test "a yes's 72 hours run from the tap itself, and not from its correction" {
+  (age, gap) = each((4320, State.no_power), (4321, State.unknown))
+  var diary = corrected_cut()
+  expect (diary.tap_in_question(noon + age) is none) == (gap == :unknown)
+  diary.vouch(noon + age)
+  expect since_noon(diary, age)[2..] == [(:no_power, 180), (gap, age - 300)]
 }
 
 test "a lapsed tap can still be vouched for after a change to the time before its correction" {
@@ -229,6 +238,7 @@ data Entered { state: Known, ago: Hours, length: Hours, delay: Hours, is_still_g
 
 type Step =
   | wait(Hours)
+  | go_away(Hours)  // For about three days.
   | tap(State)
   | vouch
   | erase(ago: Hours)
@@ -243,15 +253,15 @@ data Model {
   looked_at: Int = 0,
 }
 
-fn Model.is_asking(self) -> Bool { @tapped != :unknown and @hours.size > @tapped_at + 12 }
+fn Model.has_lapsed(self) -> Bool { @tapped != :unknown and @hours.size > @tapped_at + 12 }
 
 fn Model.write(edit self, from: Int, to: Int, state: State) {
   for at in from..to { @hours[at] = state }
 }
 
-fn Model.wait(edit self, hours: Hours) {
+fn Model.wait(edit self, hours: Size) {
   for _ in 0..hours { @hours.push(@tapped) }
-  if @is_asking() { @write(@looked_at, @hours.size, :unknown) }
+  if @has_lapsed() { @write(@looked_at, @hours.size, :unknown) }
 }
 
 fn Model.tap(edit self, state: State) {
@@ -262,14 +272,14 @@ fn Model.tap(edit self, state: State) {
 
 fn Model.correct(edit self, from: Int, to: Int, state: State) {
   @write(from, to, state)
-  if @is_asking() and to > @looked_at { @tap(:unknown) }
-  if not @is_asking() and to > @tapped_at { @looked_at = @hours.size }
+  if @has_lapsed() and to > @looked_at { @tap(:unknown) }
+  if not @has_lapsed() and to > @tapped_at { @looked_at = @hours.size }
 }
 
 // The entry was picked at the hour `opened_at`.
 fn Model.erase(edit self, entry: Stretch, opened_at: Int) {
   was_running = entry.to == opened_at * hour and entry.state == @tapped and not entry.is_rough
-  if was_running and not @is_asking() {
+  if was_running and not @has_lapsed() {
     @write(@looked_at, @hours.size, :unknown)
     @tap(:unknown)
   }
@@ -307,13 +317,17 @@ test "any run of taps and corrections reads as an hour-by-hour model does" (step
   for step in steps {
     match step {
       :wait(hours) => model.wait(hours)
+      :go_away(hours) => model.wait(68 + hours)
       :tap(state) => {
         diary.tap(state, model.hours.size * hour)
         model.tap(state)
       }
-      :vouch => if model.is_asking() {
+      :vouch => if model.has_lapsed() {
         diary.vouch(model.hours.size * hour)
-        model.write(model.looked_at, model.hours.size, model.tapped)
+        if model.hours.size <= model.tapped_at + 72 {
+          model.write(model.looked_at, model.hours.size, model.tapped)
+        }
+
         model.tap(model.tapped)
       }
       :erase(ago) => if entry_at(diary, ago, model.hours.size * hour) is some(entry) {

@@ -31,7 +31,7 @@ pub view Now() {
   <section class="card now" aria-label="Right now" tabindex="-1">
     <Scene state={@state}/>
     <div class="stack controls" class.settling={answer.running}>
-      if store.diary.last_tap is some(tap) and tap.has_lapsed(wall_clock.now) {
+      if store.diary.tap_in_question(wall_clock.now) is some(tap) {
         <LapsedQuestion tap={tap}/>
       } else {
         <Status state={@state}/>

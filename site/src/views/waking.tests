@@ -1,9 +1,9 @@
 // A sleeping phone stops its timers, so the page wakes up showing the minute that it went to sleep.
-import test_tabs { BrowserTab, open_tab, role, wait }
+import test_tabs { BrowserTab, css, open_tab, role, wait }
 import ../rules/helpers { each_minute }
 import ../rules/supply { Switch }
 import ../wall_clock { Phone }
-import ./pages { open_with, saved_diary, send_from, start, status, totals }
+import ./pages { open_with, read_pattern, saved_diary, send_from, start, status, totals }
 
 shared type FakePhone { time: Moment }
 
@@ -158,13 +158,13 @@ test "the card catches up by itself within a minute" {
 test "a yes doesn't fill a pause from before a tap that was made by a wrong clock" {
   tab = tap_and_wait("Light on")
   tab.click("Pause the diary")
-  sleep_for(120h)
-  Phone.time -= 1000h  // The phone has gone flat, and forgotten the date.
+  sleep_for(30h)
+  Phone.time -= 60h  // The phone has gone flat, and forgotten the date.
   tab.click("Light off")
-  Phone.time += 1000h
+  Phone.time += 60h
   stay_awake(10m)
   tab.click("Yes, the whole time")
-  expect totals(tab) == ["1 h 30 min", "0 min", "0 min", "120 h 10 min"]
+  expect totals(tab) == ["1 h 30 min", "0 min", "0 min", "30 h 10 min"]
   expect status(tab)[0] == "Light is off"
 }
 
@@ -175,7 +175,8 @@ test "a tap that was dated a year early can't make that year a cut" {
   Phone.time += 8760h
   stay_awake(1m)
   expect status(tab)[0] == "What’s on right now?" and not tab.is_visible("Yes, the whole time")
-  expect totals(tab) == ["0 min", "0 min", "0 min", "8,760 h 1 min"]
+  expect tab.texts(css(".entries tbody tr > :nth-child(odd)")) == ["Unknown", "8,760 h 1 min"]
+  expect read_pattern(tab, ".empty h3") == ["Nothing is recorded for this period"]
 }
 
 test "a yes that's too late, on a card that hadn't caught up, records from now" {
