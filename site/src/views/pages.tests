@@ -5,8 +5,16 @@ import ../rules/clock { day, hour }
 import ../rules/diary { Diary }
 import ../rules/helpers { timeline_of }
 import ../rules/supply { State }
+import ../wall_clock { Phone }
 
 pub const start = 20_878 * day + 9 * hour
+
+// A clock that a test can set, while the page's timers stand still.
+pub shared data FakePhone { time: Moment }
+
+pub FakePhone is Phone {
+  fn now(self) -> Moment { @time }
+}
 
 // These 57 hours run from midnight on Saturday morning until the test starts.
 pub const weekend: List<(State, Int)> = [

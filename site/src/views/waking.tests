@@ -3,13 +3,7 @@ import test_tabs { BrowserTab, css, open_tab, role, wait }
 import ../rules/helpers { each_minute }
 import ../rules/supply { Switch }
 import ../wall_clock { Phone }
-import ./pages { open_with, read_pattern, saved_diary, send_from, start, status, totals }
-
-shared type FakePhone { time: Moment }
-
-FakePhone is Phone {
-  fn now(self) -> Moment { @time }
-}
+import ./pages { FakePhone, open_with, read_pattern, saved_diary, send_from, start, status, totals }
 
 with test_tabs, Phone = FakePhone { time: Clock.now() }
 

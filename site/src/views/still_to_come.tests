@@ -1,0 +1,72 @@
+// A wrong date leaves entries that are dated later than now.
+import test_tabs { BrowserTab, css, open_tab }
+import ../wall_clock { Phone }
+import ./pages { FakePhone, open_with, totals }
+
+with test_tabs, Phone = FakePhone { time: Clock.now() }
+
+fn move_clock(tab: BrowserTab, shift: Duration) {
+  tab.hide()
+  Phone.time += shift
+  tab.show()
+}
+
+fn notice(tab: BrowserTab) -> List<Text> { tab.texts(css(".still-to-come b")) }
+
+const two_hours: List<Text> = [
+  "Your diary holds 2 h that’s still to come, ending on Tue 2 Mar at 11:00 am.",
+]
+
+// Records 9 to 11 am with the date a day ahead, and puts the date right, to Monday.
+fn misdate_a_cut() -> BrowserTab {
+  tab = open_with([(:grid, 60)])
+  move_clock(tab, 24h)
+  tab.click("Light off")
+  move_clock(tab, 2h)
+  tab.click("Pause the diary")
+  expect notice(tab) == []
+  move_clock(tab, -24h)
+  tab
+}
+
+fn erase(tab: BrowserTab) {
+  tab.click("Erase those entries")
+  tab.click("Erase them")
+}
+
+test "a cut that was dated a day ahead is pointed out, and can be erased" {
+  tab = misdate_a_cut()
+  expect notice(tab) == two_hours
+  expect tab.has_text(css(".still-to-come"), "Check the phone’s date.")
+  erase(tab)
+  expect notice(tab) == []
+  move_clock(tab, 31h)
+  expect totals(tab) == ["1 h", "0 min", "0 min", "33 h"]
+}
+
+test "entries that are left, or brought back by Undo, count when their time comes" {
+  tab = misdate_a_cut()
+  if each(true, false) {
+    erase(tab)
+    tab.click("Undo")
+  } else {
+    tab.click("Erase those entries")
+    tab.click("Cancel")
+  }
+
+  expect notice(tab) == two_hours
+  move_clock(tab, 31h)
+  expect notice(tab) == []
+  expect totals(tab) == ["1 h", "0 min", "2 h", "31 h"]
+}
+
+test "a date that has fallen back is pointed out, and loses nothing" {
+  tab = open_with([(:grid, 60)])
+  move_clock(tab, -24h * 59)
+  tab.reload()
+  expect notice(tab)
+    == ["Your diary holds 1 h that’s still to come, ending on Mon 1 Mar at 9:00 am."]
+  move_clock(tab, 24h * 59 + 1h)
+  expect notice(tab) == []
+  expect totals(tab) == ["1 h", "0 min", "0 min", "1 h"]
+}
