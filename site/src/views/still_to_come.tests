@@ -1,7 +1,10 @@
 // A wrong date leaves entries that are dated later than now.
 import test_tabs { BrowserTab, css, open_tab }
+import ../rules/helpers { Length }
+import ../rules/supply { State }
+import ../rules/words
 import ../wall_clock { Phone }
-import ./pages { FakePhone, open_with, totals }
+import ./pages { FakePhone, open_with, start, totals }
 
 with test_tabs, Phone = FakePhone { time: Clock.now() }
 
@@ -63,10 +66,29 @@ test "entries that are left, or brought back by Undo, count when their time come
 test "a date that has fallen back is pointed out, and loses nothing" {
   tab = open_with([(:grid, 60)])
   move_clock(tab, -24h * 59)
-  tab.reload()
   expect notice(tab)
     == ["Your diary holds 1 h that’s still to come, ending on Mon 1 Mar at 9:00 am."]
+  tab.reload()
   move_clock(tab, 24h * 59 + 1h)
   expect notice(tab) == []
   expect totals(tab) == ["1 h", "0 min", "0 min", "1 h"]
+}
+
+test "each known minute is in the history or in the notice" (
+  parts: [(State, Length); 4],
+  back: Length,
+) {
+  tab = open_with(parts.map(it => (it.0, Int(it.1))))
+  move_clock(tab, -2m * back)
+
+  minutes = parts.flat_map(it => List.filled(it.1, it.0))
+  hidden = minutes[max(0, minutes.size - 2 * back)..]
+  if hidden.find_last_where(it => it != :unknown) is some(last) {
+    amount = words.length(hidden.count(it => it != :unknown))
+    end = start - hidden.size + last + 1
+    ending = "{words.date(end)} at {words.clock_time(end)}"
+    expect notice(tab) == ["Your diary holds {amount} that’s still to come, ending on {ending}."]
+  } else {
+    expect notice(tab) == []
+  }
 }
