@@ -65,12 +65,13 @@ store.stet, shown.stet and wall_clock.stet have the shared state, and views/ dra
   Where they do change, that night is an hour out.
 - **A tap that's dated over 12 hours before the diary's last entry ends** was made by a wrong clock.
   *Yes, the whole time* then carries on from now, and leaves the gap to be filled in.
+- **Known time that's still to come** means that a date was or is wrong. Your own Diary screen says how
+  much there is and when it ends, and offers *Erase those entries*. That asks first, then makes all time
+  from now on unknown, and drops a tap that's dated later than now. An earlier tap carries on. Nothing
+  is erased by itself, so entries that you leave count when their time comes, unless a tap covers it.
 
 ## Open questions
 
-- **Should the page distrust the phone's clock?** A cut that's tapped while the date is a day ahead is
-  hidden once the date is put right, and shows up as a cut when that day comes, unless a tap covers it.
-  Dropping future entries would stop that, but would wipe a diary whenever the clock fell behind.
 - **Should a link have a checksum?** Changing one letter turns grid time into a cut. A checksum needs a
   second format, and would catch accidents but not someone who means it.
 - **Should *Night* mean last night?** It means the night that begins on the form's day, so in the
@@ -115,6 +116,12 @@ store.stet, shown.stet and wall_clock.stet have the shared state, and views/ dra
 - *Tapped late by* gives the present state to just that many minutes before it began, and always
   leaves some of what came before. It's refused only when there's no room for that, or no tap is running.
 
+**Entries that are dated later than now go only when you say so.** It's proved that:
+- they're found whenever there are any, with their number of minutes and their end;
+- tapping, pausing, a yes, *Tapped late by*, and filling in, changing or erasing past time all leave them;
+- erasing them changes no earlier minute, and drops the tap just if it's dated later than now. The time
+  from then on gets only what a running tap records.
+
 **A diary keeps each minute as it was.** It's proved that:
 - a link reads back with the same name, start and end, and with each minute's state and whether it was
   filled in from memory. The claims fix the link's format too, so links that were sent stay readable;
@@ -137,8 +144,8 @@ every stretch of every replay, that:
 - a larger battery never saves less, unless the generator charges it.
 
 It's also proved that the best fit is the smallest size that saves at least 90% of what the best one
-does, and that *Start a new diary* and *Make it my diary* act only after a yes. *Redo* repeats one that
-was undone without asking again.
+does, and that *Start a new diary*, *Make it my diary* and *Erase those entries* act only after a yes.
+*Redo* repeats one that was undone without asking again.
 
 **Where the proofs stop.** All but that last one are about the functions in rules/, one call at a time,
 and say nothing of a call that panics. They don't cover which diary, period, entry or minute the page

@@ -27,6 +27,7 @@ const config = site.Config {
 }
 
 claim before store.replace_with(_) { dialog.confirm returned true }
+claim before store.erase_future() { dialog.confirm returned true }
 
 table Screen | label: Str {
   diary      | "Diary"

@@ -10,13 +10,19 @@ import ./wall_clock
 var versions = undo.History<Diary>.new(max_steps: 50)
 
 // :unsent is the area that survives the phone's battery dying just after a tap.
-live slot = storage.slot("diary", Diary(), area: :unsent, on.outside_change: @versions.clear())
+live slot = storage.slot("diary", Diary(), area: :unsent, on.outside_change: catch_up())
 
 pub live diary = @slot.value
 pub live history = @diary.history(wall_clock.now)
 pub live is_unreadable = @slot.is_unreadable
 pub live can_undo = @versions.can_undo()
 pub live can_redo = @versions.can_redo()
+
+// Another tab has saved. If this one's clock is behind, that would look like time still to come.
+fn catch_up() {
+  @versions.clear()
+  wall_clock.refresh()
+}
 
 fn change(make_change: pure fn(edit Diary, Minute)) {
   now = wall_clock.refresh()
@@ -54,5 +60,7 @@ pub fn fill_in(entry: Stretch, is_still_going: Bool, replacing: Stretch?, opened
 }
 
 pub fn erase(entry: Stretch) { change((it, now) => it.erase(entry, now)) }
+
+pub fn erase_future() { change((it, now) => it.erase_future(now)) }
 
 pub fn replace_with(other: Diary) { change((it, _) => it = other) }

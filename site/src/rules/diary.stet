@@ -3,6 +3,7 @@ import json { Json }
 import ./clock { Minute, end_of_time, hour }
 import ./supply { State }
 import ./timeline { Stretch, Timeline, minutes_of, stretch_is_in_place }
+import ./totals { totals_of }
 
 part proofs/diary
 
@@ -261,6 +262,11 @@ pub fn Diary.enter(
     }
   }
 
+  // Entries that are dated later than now stay.
+  claim if entry.to <= now and (replacing?.to else 0) <= now {
+    every minute in now..end_of_time { @says(minute, now) == (old self).says(minute, now) }
+  }
+
   // Giving the running entry an end stops the recording, and changing another one doesn't.
   claim if replacing is some(earlier) and not is_still_going and not is_overtaken {
     if (old self).is_running(earlier, now) {
@@ -288,6 +294,7 @@ fn Diary.stop_at(edit self, end: Minute, now: Minute) {
   require end <= now
   claim @last_tap is none
   claim every minute in 0..end { @settled.minutes()[minute] == (old self).says(minute, now) }
+  claim every minute in now..end_of_time { @says(minute, now) == (old self).says(minute, now) }
   claim records_nothing_new(old self, self, end, now)
   claim keeps_only_rough(old @settled, @settled, end, now)
 
@@ -369,6 +376,55 @@ pub fn Diary.erase(edit self, stretch: Stretch, now: Minute) {
   if @is_running(stretch, now) { @last_tap = none }
   @fill_in(Stretch { from: stretch.from, to: stretch.to, state: :unknown }, now)
   @settled.write_all_but(shown, stretch.state)
+}
+
+// How much known time is dated now or later, and when the last of it ends.
+pub data Future { minutes: Int, until: Minute }
+
+// Returns what the history leaves out for being still to come, which means that a date was or is
+// wrong.
+pub fn Diary.future(self, now: Minute) -> Future? {
+  claim (result is none) == every minute in now..end_of_time { @says(minute, now) == :unknown }
+  claim if result is some(ahead) {
+    ahead.minutes == end_of_time - now - @settled.minutes()[now..].count(it => it == :unknown)
+      and ahead.until > now
+      and @says(ahead.until - 1, now) != :unknown
+      and every minute in ahead.until..end_of_time { @says(minute, now) == :unknown }
+  }
+
+  rest = @settled.between(now, end_of_time)
+  until = rest.end_of_known()
+  if until == now { none } else { Future { minutes: totals_of(rest).known(), until } }
+}
+
+// Makes all time from now on unknown. A tap that isn't dated later than now carries on.
+pub fn Diary.erase_future(edit self, now: Minute) {
+  claim every minute in now..end_of_time { @says(minute, now) == :unknown }
+  claim (@last_tap is not none) == (old @last_tap is some(tap) and tap.at <= now)
+
+  // No earlier minute changes, whenever it's read.
+  claim every later: Minute {
+    every minute in 0..now {
+      @says(minute, later) == (old self).says(minute, later)
+        and @is_rough(minute, later) == (old self).is_rough(minute, later)
+    }
+  }
+
+  // Nothing that's erased comes back. The time to come gets just what the card says.
+  claim every later in now..=end_of_time {
+    every minute in now..later { @says(minute, later) == @state_now(later) }
+  }
+
+  if now < end_of_time {
+    @settled.write(Stretch { from: now, to: end_of_time, state: :unknown })
+  }
+
+  tap = @last_tap else return
+  @last_tap = if tap.at > now {
+    none
+  } else {
+    Tap { ..tap, corrected_at: tap.corrected_at.map(it => min(it, now)) }
+  }
 }
 
 // Whether the latest tap is carrying this stretch on. If so, its form opens with "It's still like

@@ -209,6 +209,15 @@ test "when the clock is put back, a second correction doesn't let the tap cover 
   expect since_noon(diary, 400) == [(:grid, 60), (:generator, 60), (:no_power, 280)]
 }
 
+test "erasing the future leaves an earlier tap running, even one that was corrected in that future" {
+  var diary = corrected_cut()
+  expect diary.future(noon + 90) == Future { minutes: 210, until: noon + 300 }
+  diary.erase_future(noon + 90)
+  expect diary.future(noon + 90) is none
+  expect since_noon(diary, 400) == [(:no_power, 60), (:generator, 30), (:no_power, 310)]
+  expect since_noon(diary, 721) == [(:no_power, 60), (:generator, 30), (:unknown, 631)]
+}
+
 test "a tap that was saved with only its time and state runs for twelve hours from then" {
   text = `{"entries":[{"from":0,"to":9,"state":"grid"}],"last_tap":{"at":9,"state":"no_power"}}`
   diary = json.try_decode<Diary>(text) else panic("it should be read")

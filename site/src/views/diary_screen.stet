@@ -3,10 +3,12 @@ import ./days { Days }
 import ./editor { Editor }
 import ./entries { Entries }
 import ./now { Now }
+import ./still_to_come { StillToCome }
 
 pub view DiaryScreen() {
   live is_mine = shown.guest is none
 
+  if @is_mine { <StillToCome/> }
   <div class.sidebar-layout={@is_mine}>
     if @is_mine { <Now/> }
     <Days history={shown.whole} can_edit={@is_mine}/>

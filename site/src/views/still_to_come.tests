@@ -1,10 +1,11 @@
 // A wrong date leaves entries that are dated later than now.
 import test_tabs { BrowserTab, css, open_tab }
-import ../rules/helpers { Length }
+import ../rules/helpers { Length, timeline_of }
+import ../rules/link
 import ../rules/supply { State }
 import ../rules/words
 import ../wall_clock { Phone }
-import ./pages { FakePhone, open_with, start, totals }
+import ./pages { FakePhone, open_with, start, status, totals }
 
 with test_tabs, Phone = FakePhone { time: Clock.now() }
 
@@ -68,10 +69,51 @@ test "a date that has fallen back is pointed out, and loses nothing" {
   move_clock(tab, -24h * 59)
   expect notice(tab)
     == ["Your diary holds 1 h that’s still to come, ending on Mon 1 Mar at 9:00 am."]
-  tab.reload()
+  expect notice(open_tab("/")) == notice(tab)
   move_clock(tab, 24h * 59 + 1h)
   expect notice(tab) == []
   expect totals(tab) == ["1 h", "0 min", "0 min", "1 h"]
+}
+
+test "a link shows no notice, though both the sender's diary and the reader's are ahead" {
+  tab = misdate_a_cut()
+  tab.visit(
+    "/#{link.encode(link.Sent { name: "", history: timeline_of(start + 600, [(:grid, 60)]) })}"
+  )
+  expect tab.is_visible("This diary was sent to you.") and notice(tab) == []
+  tab.click("Back to my diary")
+  expect notice(tab) == two_hours
+}
+
+test "erasing drops a tap that's dated later than now" {
+  tab = open_with([(:grid, 60)])
+  move_clock(tab, 3h)
+  tab.click("Light off")
+  move_clock(tab, 1h)
+  tab.click("Generator on")
+  move_clock(tab, -4h)
+  erase(tab)
+  expect status(tab)[0] == "What’s on right now?"
+  move_clock(tab, 6h)
+  expect totals(tab) == ["1 h", "0 min", "0 min", "6 h"]
+}
+
+test "it's the time of the yes that counts, if the date is put right while the page asks" {
+  tab = open_with([(:grid, 60)])
+  move_clock(tab, -24h)
+  tab.click("Erase those entries")
+  Phone.time += 24h - 20m
+  tab.click("Erase them")
+  move_clock(tab, 20m)
+  expect totals(tab) == ["40 min", "0 min", "0 min", "20 min"]
+}
+
+test "another tab's taps aren't taken for the future by a page that's been asleep" {
+  (first, second) = (open_tab("/"), open_tab("/"))
+  second.click("Light off")
+  Phone.time += 2h
+  second.click("Light on")
+  expect notice(first) == []
 }
 
 test "each known minute is in the history or in the notice" (
