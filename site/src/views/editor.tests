@@ -166,3 +166,43 @@ test "choosing a part of the day that isn't over leaves the box ticked" {
   tab.click("Morning")
   expect tab.is_checked("It’s still like this") == is_ticked
 }
+
+// Presses a part of the day, and reads the form's two days and times.
+fn choose(tab: BrowserTab, part: Str) -> Text {
+  tab.click(part)
+  ["Day it began", "From about", "Day it ended", "Until about"].map(it => tab.value(it)).join(" ")
+}
+
+test "in the morning, Night is last night, and can be saved" {
+  tab = open_with([(:grid, 60)])
+  tab.click("Fill in missed time")
+  tab.click(role(:radio, "No power"))
+  tab.click("It’s still like this")
+  tab.click("Night")
+  expect not tab.is_checked("It’s still like this")
+  expect choose(tab, "Night") == "2027-02-28 23:00 2027-03-01 06:00"
+  tab.click("Save")
+  expect totals(tab) == ["1 h", "0 min", "7 h", "2 h"]
+}
+
+test "each part starts again from today" {
+  var tab = open_with([(:grid, 60)])
+  tab.click("Fill in missed time")
+  expect choose(tab, "Night") == "2027-02-28 23:00 2027-03-01 06:00"
+  expect choose(tab, "Morning") == "2027-03-01 06:00 2027-03-01 09:00"
+  tab = come_back_after(tab, 17h)
+  tab.click("Fill in missed time")
+  expect choose(tab, "Night") == "2027-03-01 23:00 2027-03-02 02:00"
+  expect choose(tab, "Evening") == "2027-03-01 18:00 2027-03-01 23:00"
+}
+
+test "a day that you've changed yourself is kept" {
+  tab = open_tab("/")
+  tab.click("Fill in missed time")
+  tab.click("Night")
+  tab.type("Day it began", "2027-02-27")
+  expect choose(tab, "Morning") == "2027-02-27 06:00 2027-02-27 12:00"
+  tab.type("Day it began", "2027-02-28")
+  expect choose(tab, "Night") == "2027-02-28 23:00 2027-03-01 06:00"
+  expect choose(tab, "Morning") == "2027-02-28 06:00 2027-02-28 12:00"
+}
