@@ -72,6 +72,15 @@ pub fn Draft.choose(edit self, part: PartOfDay, now: Minute) {
     not @is_still_going and any end in 0..now { is_typed_as(end, @to_date, @to_time) }
   }
 
+  // Starting from today, it never gives a time that hasn't come yet.
+  claim if old @from_date == date_of(now) and now >= 1440 {
+    any start in now - 1439..=now { is_typed_as(start, @from_date, @from_time) }
+  }
+
+  claim if old @from_date == date_of(now) and now >= 1440 {
+    any end in 0..=now { is_typed_as(end, @to_date, @to_time) }
+  }
+
   midnight = (@from_date else date_of(now)).day_number() * day
   from = Minute.of(midnight + part.from * hour) else return
   end = Minute.of(midnight + part.to * hour) else return

@@ -1,4 +1,4 @@
-import ./helpers { noon }
+import ./helpers { monday, noon }
 
 fn from_memory(from: Minute, to: Minute) -> Stretch {
   Stretch { from, to, state: :grid, is_rough: true }
@@ -36,4 +36,22 @@ test "a part of the day that isn't over stops at now" {
 
 test "the parts of a day follow each other all the way round the clock" {
   for i, part in PartOfDay.all { expect part.to % 24 == PartOfDay.all[(i + 1) % 4].from }
+}
+
+type TimeToday = Int where 0 <= it < day
+
+test "whatever was pressed before, a part is the latest one to have begun" (
+  at: TimeToday,
+  pressed: List<PartOfDay>,
+) {
+  now = monday + at
+  var draft = Draft(from_memory(monday, monday + 1))
+  for part in pressed {
+    draft.choose(part, now)
+    var began = now
+    while began % day != part.from * hour { began -= 1 }
+    expect minute_typed(draft.from_date, draft.from_time) == began
+    expect minute_typed(draft.to_date, draft.to_time)
+      == min(now, began + (part.to - part.from) * hour)
+  }
 }
