@@ -43,6 +43,9 @@ store.stet, shown.stet and wall_clock.stet have the shared state, and views/ dra
   unticked, after a lapsed tap as after a pause. If the entry stops running while the form is open,
   because the tap lapses or through another tab, that tick goes. One that you make yourself stays.
   Choosing a part of the day that's over, such as *Morning* at 3 pm, unticks the box.
+- **A part of the day** is on the form's day. If that's today and the part hasn't begun, it's
+  yesterday's, so *Night* at 9 am is last night. The next part that's pressed starts again from today,
+  unless you've changed *Day it began* yourself. A part that isn't over ends at the present.
 - **Filling in something else up to the present** stops the recording at the entry's end, unless *It's
   still like this* is ticked. That's an entry that differs from the running tap, and ends at or after
   the minute when the form was opened. The time from there is unknown, except what another tab has
@@ -74,8 +77,6 @@ store.stet, shown.stet and wall_clock.stet have the shared state, and views/ dra
 
 - **Should a link have a checksum?** Changing one letter turns grid time into a cut. A checksum needs a
   second format, and would catch accidents but not someone who means it.
-- **Should *Night* mean last night?** It means the night that begins on the form's day, so in the
-  morning it's refused as still to come, until that day is changed.
 
 ## The rules, and what's proved
 
@@ -106,6 +107,7 @@ store.stet, shown.stet and wall_clock.stet have the shared state, and views/ dra
 
 **A correction touches only its own minutes.** It's proved that:
 - the form gives the times and the state that were typed, and accepts any stretch of the past year;
+- a part of the day that starts from today begins in the last 24 hours, and ends no later than now;
 - filling in changes the minutes that it names, and none before them. It changes none after them
   either, unless it stops the recording or is still going;
 - erasing makes an entry's minutes unknown, and no others, except that the running entry also loses

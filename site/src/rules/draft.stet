@@ -14,6 +14,8 @@ pub data Draft {
   to_date: time.Date?,
   to_time: time.TimeOfDay?,
   is_still_going: Bool = false,
+  // Whether it was a part of the day that made the day yesterday, and not the person.
+  is_moved_back: Bool = false,
 }
 
 pub table Problem | message: Str {
@@ -64,8 +66,10 @@ pub fn Draft.move_to(edit self, date: time.Date?) {
   }
 
   @from_date = date
+  @is_moved_back = false
 }
 
+// A part of today that hasn't begun yet means yesterday's.
 pub fn Draft.choose(edit self, part: PartOfDay, now: Minute) {
   // It never ticks the box, and unticks it only to give an end that has passed.
   claim if @is_still_going != old @is_still_going {
@@ -73,20 +77,32 @@ pub fn Draft.choose(edit self, part: PartOfDay, now: Minute) {
   }
 
   // Starting from today, it never gives a time that hasn't come yet.
-  claim if old @from_date == date_of(now) and now >= 1440 {
+  spec is_from_today = (old @from_date == date_of(now) or old @is_moved_back) and now >= 1440
+  claim if is_from_today {
     any start in now - 1439..=now { is_typed_as(start, @from_date, @from_time) }
   }
 
-  claim if old @from_date == date_of(now) and now >= 1440 {
+  claim if is_from_today {
     any end in 0..=now { is_typed_as(end, @to_date, @to_time) }
   }
 
-  midnight = (@from_date else date_of(now)).day_number() * day
+  today = now / day
+  on = if @is_moved_back { today } else { @from_date?.day_number() else today }
+  is_moved_back = on == today and on * day + part.from * hour > now
+  midnight = (if is_moved_back { on - 1 } else { on }) * day
   from = Minute.of(midnight + part.from * hour) else return
-  end = Minute.of(midnight + part.to * hour) else return
-  to = if from < now { min(end, now) } else { end }
-  is_still_going = @is_still_going and to >= now
-  self = Draft(Stretch { from, to, state: @state else :unknown }, is_still_going: is_still_going)
+  end = midnight + part.to * hour
+  to = Minute.of(if from <= now { min(end, now) } else { end }) else return
+  @set_times(from, to)
+  @is_still_going = @is_still_going and to >= now
+  @is_moved_back = is_moved_back
+}
+
+fn Draft.set_times(edit self, from: Minute, to: Minute) {
+  claim is_typed_as(from, @from_date, @from_time) and is_typed_as(to, @to_date, @to_time)
+
+  (@from_date, @from_time) = (date_of(from), time_of(from))
+  (@to_date, @to_time) = (date_of(to), time_of(to))
 }
 
 pub fn Draft.entry(self, now: Minute) -> Stretch {

@@ -34,6 +34,12 @@ test "a part of the day that isn't over stops at now" {
   expect draft.entry(noon + 90) == from_memory(noon, noon + 90)
 }
 
+test "a part that begins in this very minute is today's, and has no length yet" {
+  var draft = last_hour()
+  draft.choose(:afternoon, noon)
+  expect draft.from_date == date_of(noon) and draft.problem(noon) == Problem.backwards
+}
+
 test "the parts of a day follow each other all the way round the clock" {
   for i, part in PartOfDay.all { expect part.to % 24 == PartOfDay.all[(i + 1) % 4].from }
 }
