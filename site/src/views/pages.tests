@@ -58,6 +58,10 @@ pub fn send_from(customer: BrowserTab) -> BrowserTab {
   open_tab("/#{code}", browser: "another phone")
 }
 
+pub fn warns_of_unsaved_changes(tab: BrowserTab) -> Bool {
+  tab.is_visible("Your changes couldn't be saved on this device.")
+}
+
 // Reads the card's headline, and the line under it.
 pub fn status(tab: BrowserTab) -> List<Text> { tab.texts(css(".now hgroup > *")) }
 
