@@ -1,5 +1,5 @@
 import test_tabs { BrowserTab, css, open_tab, role, wait }
-import ./pages { open_with, saved_diary, status, weekend }
+import ./pages { open_with, saved_diary, status, warns_of_unsaved_changes, weekend }
 
 with test_tabs
 
@@ -73,4 +73,42 @@ test "Redo can't write over a later tap, from this tab or another" {
   each(first, second).click("Light on")
   first.click("More")
   expect first.is_disabled("Redo")
+}
+
+// These are the page's ways of saying that a change has been made.
+fn says_it_is_done(tab: BrowserTab) -> Bool {
+  ["Saved", "Erased", "last change is undone. Redo"].any(it => tab.screen().contains(it))
+}
+
+fn dismiss_messages(tab: BrowserTab) {
+  wait(10s)
+  if tab.is_visible("Dismiss") { tab.click("Dismiss") }
+}
+
+test "each change is either stored, or warned of and not called done" {
+  (change, is_full, has_failed_before) = (each(Change.all), each(true, false), each(false, true))
+  tab = open_with(weekend)
+  tab.set_storage_full(has_failed_before)
+  tab.click("Light off")
+  dismiss_messages(tab)
+
+  tab.set_storage_full(is_full)
+  before = saved_diary(tab)
+  make(tab, change)
+  is_stored = saved_diary(tab) != before
+  expect is_stored != is_full
+  expect warns_of_unsaved_changes(tab) != is_stored
+  expect says_it_is_done(tab) == (is_stored and change is :fill_in | :erase)
+}
+
+test "an Undo that couldn't be stored says so, and still offers Redo" {
+  tab = open_with(weekend)
+  make(tab, :erase)
+  dismiss_messages(tab)
+  tab.set_storage_full(true)
+  tab.click("Undo")
+  expect warns_of_unsaved_changes(tab) and not says_it_is_done(tab)
+  expect tab.is_visible(
+    "The diary’s last change is undone, but that isn’t stored. Redo is in the menu."
+  )
 }
