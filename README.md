@@ -72,6 +72,9 @@ store.stet, shown.stet and wall_clock.stet have the shared state, and views/ dra
   much there is and when it ends, and offers *Erase those entries*. That asks first, then makes all time
   from now on unknown, and drops a tap that's dated later than now. An earlier tap carries on. Nothing
   is erased by itself, so entries that you leave count when their time comes, unless a tap covers it.
+- **A change that can't be stored,** as when the device is full, isn't called "Saved" or "Erased". A
+  warning stays in view until a later change is stored, which stores this one too. If the page is closed
+  first, it's lost.
 
 ## Open questions
 
@@ -159,6 +162,7 @@ A link has no checksum, so one that's been altered into another valid link can't
 **Only tested:** how a run of taps, entries, changes, erasures and answers adds up (against a slow,
 plain model); the period, averages and money; how and when the form opens, and its parts of the day;
 that a link that's cut short is refused; Undo and Redo, a second tab, the browser's storage and address;
+what the page says when storing fails; where the notice of time still to come shows, and its words;
 taps, forms and links just after the phone wakes, with a fake clock that moves while the timers don't;
 and all that the page draws, which tests read back and compare with figures worked out by hand. Opening
 offline and a year-long diary were tried by hand, in Chromium. Nothing has been tried on a real phone,

@@ -7,6 +7,10 @@ h1 span { padding: 0.35em 0.5em; }
 h1 .on { border-radius: 0.5em 0 0 0.5em; background: var(--grid); color: #2b2100; }
 h1 .off { border-radius: 0 0.5em 0.5em 0; background: #222a52; color: white; }
 
+/* This stays in view, below any toast, and moves no button from under a finger. */
+.unsaved { position: sticky; bottom: 0.5rem; z-index: 5; background: color-mix(in srgb, var(--destructive) 12%, var(--card)); }
+.above-warning { --toasts-inset: auto 1rem 5rem auto; }
+
 .page :global([role="tab"]) { font-size: 1rem; }
 
 @media (max-width: 40rem) {

@@ -51,9 +51,14 @@ view Page() {
       }
       if shown.guest is some(guest) { <GuestBanner guest={guest}/> }
       if shown.is_link_broken { <BrokenLink/> } else { <Screens/> }
+      if store.is_unsaved {
+        <p class="alert danger unsaved" role="alert">
+          "Your changes couldn't be saved on this device."
+        </p>
+      }
     </main>
     <dialog.ConfirmDialog/>
-    <toasts.ToastList/>
+    <toasts.ToastList class.above-warning={store.is_unsaved}/>
     <tooltips.Tooltips/>
   </div>
 }

@@ -26,3 +26,18 @@ test "each tooltip is reached by Tab, or is about a stretch that Entries lists" 
     expect tab.count(css("[data-tip]:not([tabindex='0'], {listed})")) == 0
   }
 }
+
+test "the warning that a change isn't saved is in view on a phone, and moves no switch" {
+  tab = open_with(weekend)
+  tab.resize(320, 640)
+  tab.click("Light on")
+  switches = tab.bounding_box(css(".switches"))
+  tab.set_storage_full(true)
+  tab.click("Light off")
+  expect tab.bounding_box(css(".switches")) == switches
+  tab.click("Generator on")
+  tab.click("Undo")
+  warning = tab.bounding_box(css(".unsaved"))
+  expect warning.y >= 0.0 and warning.y + warning.height <= 640.0
+  expect not warning.overlaps(tab.bounding_box(css("[data-kind=info]")))
+}

@@ -9,12 +9,14 @@ import ./wall_clock
 
 var versions = undo.History<Diary>.new(max_steps: 50)
 
-// :unsent is the area that survives the phone's battery dying just after a tap.
-live slot = storage.slot("diary", Diary(), area: :unsent, on.outside_change: catch_up())
+// :unsent is the area that survives the phone's battery dying just after a tap. The slot's own
+// notice comes only at the first of a run of failures, so the page draws `is_unsaved` instead.
+live slot = storage.slot("diary", Diary(), area: :unsent, shows_notice: false, on.outside_change: catch_up())
 
 pub live diary = @slot.value
 pub live history = @diary.history(wall_clock.now)
 pub live is_unreadable = @slot.is_unreadable
+pub live is_unsaved = @slot.has_failed
 pub live can_undo = @versions.can_undo()
 pub live can_redo = @versions.can_redo()
 

@@ -24,6 +24,12 @@ pub fn open_on_last_hour() {
   @opened = Opening { stretch: Stretch { from: to - hour, to, state: :unknown }, at: to }
 }
 
+// Closes the form. If its change wasn't stored, the page's warning is all that's said.
+fn finish(message: Str, kind: toasts.Kind) {
+  if not store.is_unsaved { toasts.show(message, kind: kind) }
+  @opened = none
+}
+
 pub view Editor() {
   if @opened is some(opened) {
     <dialog.AlertDialog aria-labelledby="editor-title" on.close={@opened = none}>
@@ -54,14 +60,12 @@ view Form(original: Stretch, opened_at: Minute) {
     now = wall_clock.refresh()
     entry = @on_screen.entry(now) catch _ { return }
     store.fill_in(entry, @is_ticked, @replacing, opened_at)
-    toasts.show("Saved: {entry.state.label}, {words.length(entry.length())}.", kind: :success)
-    @opened = none
+    finish("Saved: {entry.state.label}, {words.length(entry.length())}.", :success)
   }
 
   fn erase() {
     store.erase(original)
-    toasts.show("Erased. That time is now unknown.")
-    @opened = none
+    finish("Erased. That time is now unknown.", :info)
   }
 
   <form on.submit={save()}>

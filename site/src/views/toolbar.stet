@@ -25,7 +25,8 @@ action start_over() {
 // What's undone may not be on the screen.
 fn undo() {
   store.undo_last()
-  toasts.show("The diary’s last change is undone. Redo is in the menu.")
+  caveat = if store.is_unsaved { ", but that isn’t stored" } else { "" }
+  toasts.show("The diary’s last change is undone{caveat}. Redo is in the menu.")
 }
 
 pub view Toolbar() {

@@ -81,7 +81,7 @@ fn says_it_is_done(tab: BrowserTab) -> Bool {
 }
 
 fn dismiss_messages(tab: BrowserTab) {
-  wait(10s)
+  wait(1m)
   if tab.is_visible("Dismiss") { tab.click("Dismiss") }
 }
 
