@@ -24,3 +24,9 @@ test "entries sort by their length" {
   tab.click("Length")
   expect tab.texts(css(".entries tbody tr > :nth-child(1)")) == ["Grid", "Generator", "Unknown"]
 }
+
+test "on a phone, an entry's times take one line, with no label above them" {
+  tab = open_with([(:grid, 60)])
+  tab.resize(390, 800)
+  expect tab.bounding_box(css(".entries tbody tr > :nth-child(2)")).height < 28.0
+}
