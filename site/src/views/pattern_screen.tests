@@ -37,3 +37,12 @@ test "each weekday has its own totals" {
     "Sunday", "15 h", "8 h 15 min", "45 min", "0 min",
   ]
 }
+
+test "on a wide screen, Day begins where the days under it do" {
+  tab = open_with(weekend)
+  tab.resize(1200, 800)
+  tab.click("Pattern")
+  word = tab.bounding_box(css(".weekdays th:first-child button > span", text: "Day"))
+  monday = tab.bounding_box(css(".weekdays tbody tr > *", text: "Monday"))
+  expect (word.x - monday.x).abs() < 1.0
+}
