@@ -76,10 +76,19 @@ store.stet, shown.stet and wall_clock.stet have the shared state, and views/ dra
   warning stays in view until a later change is stored, which stores this one too. If the page is closed
   first, it's lost.
 
-## Open questions
+## Decided
 
-- **Should a link have a checksum?** Changing one letter turns grid time into a cut. A checksum needs a
-  second format, and would catch accidents but not someone who means it.
+- **Links have no checksum, and keep their format.** So one altered letter can turn grid time into a cut.
+- **With charging from the generator, a larger battery may save less.**
+- **The choices above stand.**
+
+The page can't know a wrong date, so both of its safeguards have limits:
+- **A yes can still fill up to 72 hours** after a tap whose date was early by less than that. And a real
+  cut that goes for longer with no tap or yes has to be filled in.
+- **The notice shows only while the entries are still to come.** If nobody sees the Diary screen by
+  then, they count. It can't tell which date is the wrong one, so erasing while the phone's date is
+  behind takes real entries, and only Undo brings them back. A tap that's dated ahead holds no time by
+  itself, so it gets no notice, and records when its time comes unless another replaces it.
 
 ## The rules, and what's proved
 
