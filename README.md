@@ -74,7 +74,7 @@ store.stet, shown.stet and wall_clock.stet have the shared state, and views/ dra
   is erased by itself, so entries that you leave count when their time comes, unless a tap covers it.
 - **A change that can't be stored,** as when the device is full, isn't called "Saved" or "Erased". A
   warning stays in view until a later change is stored, which stores this one too. If the page is closed
-  first, it's lost.
+  first, or another tab saves first, it can't be kept.
 
 ## Decided
 
@@ -169,7 +169,7 @@ passes in, or what it draws from the answer. They take the phone's clock as righ
 A link has no checksum, so one that's been altered into another valid link can't be noticed.
 
 **Only tested:** how a run of taps, entries, changes, erasures and answers adds up (against a slow,
-plain model); the period, averages and money; how and when the form opens, and its parts of the day;
+plain model); the period, averages and money; how and when the form opens, and a part of the day's exact hours;
 that a link that's cut short is refused; Undo and Redo, a second tab, the browser's storage and address;
 what the page says when storing fails; where the notice of time still to come shows, and its words;
 taps, forms and links just after the phone wakes, with a fake clock that moves while the timers don't;

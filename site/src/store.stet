@@ -11,7 +11,8 @@ var versions = undo.History<Diary>.new(max_steps: 50)
 
 // :unsent is the area that survives the phone's battery dying just after a tap. The slot's own
 // notice comes only at the first of a run of failures, so the page draws `is_unsaved` instead.
-live slot = storage.slot("diary", Diary(), area: :unsent, shows_notice: false, on.outside_change: catch_up())
+live slot =
+  storage.slot("diary", Diary(), area: :unsent, shows_notice: false, on.outside_change: catch_up())
 
 pub live diary = @slot.value
 pub live history = @diary.history(wall_clock.now)

@@ -108,6 +108,18 @@ test "it's the time of the yes that counts, if the date is put right while the p
   expect totals(tab) == ["40 min", "0 min", "0 min", "20 min"]
 }
 
+test "what another tab records while the page asks isn't erased" {
+  (first, second) = (misdate_a_cut(), open_tab("/"))
+  first.click("Erase those entries")
+  second.click("Light off")
+  move_clock(second, 10m)
+  second.click("Generator on")
+  first.click("Erase them")
+  expect notice(second) == []
+  move_clock(second, 20m)
+  expect totals(second) == ["1 h", "20 min", "10 min", "2 h"]
+}
+
 test "another tab's taps aren't taken for the future by a page that's been asleep" {
   (first, second) = (open_tab("/"), open_tab("/"))
   second.click("Light off")
