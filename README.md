@@ -11,7 +11,8 @@ experimental.
   when you go out. Tap any part of a day to fill it in roughly, or to correct it. *Undo* takes back
   the diary's last change, and *Redo*, in the menu, puts it back. Both last until the page is closed.
 - **Pattern** has the totals, the cuts, and the supply by hour and weekday.
-- **Battery** compares seven sizes, and one of your own, for the load that you give it.
+- **Battery** compares seven sizes, and one of your own, for *One steady load* or a list of *Appliances*.
+  It gives the highest load in a cut, to size the inverter by, and says why any generator time is left.
 - **Send** makes a link that holds the whole diary. The electrician can read it without touching his
   own, and it's also the only backup. *See an example* shows three made-up weeks.
 
@@ -23,6 +24,23 @@ To work on it, with Node 22.15 or later and Chromium:
 
 In site/src, rules/ has the rules, with no vars or views, and rules/proofs/ their longer lemmas.
 store.stet, shown.stet and wall_clock.stet have the shared state, and views/ draws it.
+
+## Appliances and the inverter
+
+- **The list** has up to 30 appliances. Each has a name, 1 to 10,000 W, a number from 1 to 50, whole
+  hours, days and a tick. The same hour twice means 24 hours, and hours past midnight belong to the day
+  when they began. A minute's load is the total of the ticked ones that are on. A bad value is refused
+  with a reason, and changes nothing.
+- **The inverter** is 1 to 100,000 W, or blank for no limit, and applies to a steady load too. It's
+  compared with the load before losses are added.
+- **When the load is over the inverter's size, or nothing is on,** the battery carries nothing and keeps
+  its charge. A running generator charges it, if that's ticked. It takes over again when the load
+  allows, unless it has gone flat during that run of the generator.
+- **It goes flat** when it can't pay for a whole minute that it should carry, and loses the remainder.
+- **Each minute of generator time that's left** goes to the first reason that fits: the grid was on,
+  nothing on the list was on, too much for the inverter, or the battery was flat.
+- **The list, the steady load and the inverter** are kept on the device, and apply to any diary that it
+  shows. They aren't in a link. Older settings open as one steady load with no limit.
 
 ## Where the brief was silent
 
@@ -60,9 +78,11 @@ store.stet, shown.stet and wall_clock.stet have the shared state, and views/ dra
   the grid is off, and *Light on* or *Light off* implies that the generator is off.
 - **"Power was available"** means the grid, unless you tick the box for charging from the generator.
   With that ticked, a larger battery can save less, since a generator that's kept off charges nothing.
-- **A battery** starts empty, and neither charges nor drains in unknown time. It carries a steady
-  load through every cut, unless you keep it for the generator's hours. Once it's flat, the generator
-  runs for as long as it really did. The default load, charger and fuel cost are guesses to replace.
+- **A battery** starts empty, and neither charges nor drains in unknown time. It carries the load
+  in every cut, unless you keep it for the generator's hours. Once it's flat, the generator runs for as
+  long as it really did. The default load, charger and fuel cost are guesses to replace.
+- **A run of the generator** ends at any minute that isn't plain *Generator*. So after *Generator and
+  grid*, a battery that was flat can take over again, as it did before there were appliances.
 - **Daily and monthly figures** are for 24 hours and 30 days of known time.
 - **Times are the wall clock's,** so a link reads the same anywhere. Lagos never changes its clocks.
   Where they do change, that night is an hour out.
@@ -74,7 +94,8 @@ store.stet, shown.stet and wall_clock.stet have the shared state, and views/ dra
   is erased by itself, so entries that you leave count when their time comes, unless a tap covers it.
 - **A change that can't be stored,** as when the device is full, isn't called "Saved" or "Erased". A
   warning stays in view until a later change is stored, which stores this one too. If the page is closed
-  first, or another tab saves first, it can't be kept.
+  first, or another tab saves first, it can't be kept. The Battery screen's settings get the same warning.
+  They're stored apart from the diary, so it takes a later change of a setting to store them.
 
 ## Decided
 
