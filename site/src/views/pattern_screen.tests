@@ -46,3 +46,20 @@ test "on a wide screen, Day begins where the days under it do" {
   monday = tab.bounding_box(css(".weekdays tbody tr > *", text: "Monday"))
   expect (word.x - monday.x).abs() < 1.0
 }
+
+test "on a small phone, a year's totals by weekday are one table that fits the screen" {
+  tab = open_with([
+    (:grid, 150_001), (:generator, 130_007), (:unknown, 120_011), (:no_power, 125_013),
+  ])
+  tab.resize(320, 640)
+  tab.click("Pattern")
+  tab.click("Generator")
+  card = tab.bounding_box(css(".weekdays"))
+  expect card.height < 450.0
+  for cell in tab.bounding_boxes(css(".weekdays tr > :last-child")) {
+    expect cell.x + cell.width <= card.x + card.width - 16.0
+  }
+
+  expect tab.texts(css(".weekdays tbody tr > :first-child")).sorted()
+    == ["Fri", "Mon", "Sat", "Sun", "Thu", "Tue", "Wed"]
+}

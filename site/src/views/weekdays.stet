@@ -1,6 +1,7 @@
 // The pattern's totals for each weekday.
 import fields
 import extra/data_table
+import ../rules/clock { hour }
 import ../rules/pattern { Pattern, Weekday }
 import ../rules/supply { Supply }
 import ../rules/totals { Totals }
@@ -18,14 +19,24 @@ pub view Weekdays(pattern: Pattern) {
 
   <section class="card stack weekdays">
     <h2>"Totals by weekday"</h2>
-    <data_table.Table table={@table} label="Totals by weekday">
+    <data_table.Table table={@table} label="Totals by weekday" cards={false}>
       view cell(row, field) {
         if Supply.from_name(field.strip_prefix("minutes.") else "") is some(supply) {
-          {words.length(row.minutes.of(supply))}
+          <Length minutes={row.minutes.of(supply)}/>
         } else {
-          {words.weekdays[row.weekday]}
+          <span class="wide-only">{words.weekdays[row.weekday]}</span>
+          <span class="narrow-only">{words.weekdays[row.weekday].first_bytes(3)}</span>
         }
       }
     </data_table.Table>
   </section>
+}
+
+view Length(minutes: Int) {
+  rest = minutes % hour
+  if minutes < hour or rest == 0 {
+    {words.length(minutes)}
+  } else {
+    "{words.length(minutes - rest)} " <span class="minutes">{words.length(rest)}</span>
+  }
 }
