@@ -38,7 +38,7 @@ view Cell(stretch: Stretch, field: Str) {
       {stretch.state.label}
       if stretch.is_rough { " " <span class="badge">"rough"</span> }
     }
-    "stretch.from" => "{words.span(stretch.from, stretch.to)}"
+    "stretch.from" => <span class="when">{words.span(stretch.from, stretch.to)}</span>
     "minutes" => "{words.length(stretch.length())}"
     else => {
       is_gap = stretch.state == :unknown

@@ -30,3 +30,11 @@ test "on a phone, an entry's times take one line, with no label above them" {
   tab.resize(390, 800)
   expect tab.bounding_box(css(".entries tbody tr > :nth-child(2)")).height < 28.0
 }
+
+test "on a wide screen, When begins where the times under it do" {
+  tab = open_with([(:grid, 60)])
+  tab.resize(1200, 800)
+  word = tab.bounding_box(css(".entries th button > span", text: "When"))
+  times = tab.bounding_box(css(".entries tbody .when"))
+  expect (word.x - times.x).abs() < 1.0
+}
