@@ -3,6 +3,7 @@ import widgets/dialog
 import widgets/tabs
 import widgets/toasts
 import widgets/tooltips
+import ./settings
 import ./shown
 import ./store
 import ./views/battery_screen { BatteryScreen }
@@ -37,6 +38,8 @@ table Screen | label: Str {
 
 var screen = Screen.diary
 
+live is_unsaved = store.is_unsaved or settings.is_unsaved
+
 view Page() {
   <div class="page">
     <header class="masthead">
@@ -51,14 +54,14 @@ view Page() {
       }
       if shown.guest is some(guest) { <GuestBanner guest={guest}/> }
       if shown.is_link_broken { <BrokenLink/> } else { <Screens/> }
-      if store.is_unsaved {
+      if @is_unsaved {
         <p class="alert danger unsaved" role="alert">
           "Your changes couldn't be saved on this device."
         </p>
       }
     </main>
     <dialog.ConfirmDialog/>
-    <toasts.ToastList class.above-warning={store.is_unsaved}/>
+    <toasts.ToastList class.above-warning={@is_unsaved}/>
     <tooltips.Tooltips/>
   </div>
 }

@@ -4,6 +4,7 @@ import ../rules/replay { Replay, best_fit, replay_with }
 import ../rules/setup { WattHours }
 import ../rules/totals { Totals, minutes_in, totals_of }
 import ../rules/words
+import ../settings
 import ../shown
 import ./assumptions { Assumptions }
 import ./replay_week { ReplayWeek }
@@ -14,7 +15,7 @@ pub view BatteryScreen() {
 
   live counted = totals_of(shown.history)
   live replays =
-    assumptions.setup.sizes().map(size => replay_with(size, assumptions.setup, shown.history))
+    settings.setup.sizes().map(size => replay_with(size, settings.setup, shown.history))
   live best = best_fit(@replays)
   live chosen = @replays.first_where(it => it.size == @picked)
     else @replays.first_where(it => it.size == @best)
@@ -50,7 +51,7 @@ pub view BatteryScreen() {
       <h2>"With a {words.kilowatt_hours(@chosen.size)} battery"</h2>
       <Outcome replay={@chosen} counted={@counted}/>
     </section>
-    <ReplayWeek history={shown.history} replay={@chosen} setup={assumptions.setup}/>
+    <ReplayWeek history={shown.history} replay={@chosen} setup={settings.setup}/>
   </Report>
 }
 
@@ -104,9 +105,9 @@ view Outcome(replay: Replay, counted: Totals) {
     </div>
     <div>
       <dt>"Fuel saved"</dt>
-      <dd>{words.naira(assumptions.setup.fuel_cost(@saved))}</dd>
+      <dd>{words.naira(settings.setup.fuel_cost(@saved))}</dd>
       if counted.per_day(30 * @saved) is some(monthly) {
-        <dd>"About {words.naira(assumptions.setup.fuel_cost(monthly))} a month"</dd>
+        <dd>"About {words.naira(settings.setup.fuel_cost(monthly))} a month"</dd>
       }
     </div>
   </dl>

@@ -1,8 +1,8 @@
 // In the weekend's diary, a battery charges for 6 hours, lights 180 dark minutes, and meets 540 of
 // the generator's. It then charges for 15 hours, lights 45, and meets 270. With the usual
 // assumptions, each kWh of its size lasts 108 minutes.
-import test_tabs { BrowserTab, css }
-import ./pages { open_with, pieces, weekend }
+import test_tabs { BrowserTab, css, role, wait }
+import ./pages { open_with, pieces, warns_of_unsaved_changes, weekend }
 
 with test_tabs
 
@@ -95,4 +95,24 @@ test "a diary with no generator has nothing to save" {
   tab = open_with([(:grid, 60), (:no_power, 60)])
   tab.click("Battery")
   expect tab.has_text(css(".verdict"), "there’s nothing to save")
+}
+
+test "a setting that can't be stored is warned of, on any screen, until the settings are stored" {
+  tab = open_weekend()
+  tab.set_storage_full(true)
+  tab.type("Battery type", "Lead-acid")
+  wait(1m)
+  expect warns_of_unsaved_changes(tab) and tab.count(role(:alert)) == 1
+  expect not tab.is_visible("Dismiss")
+
+  tab.set_storage_full(false)
+  tab.click("Diary")
+  tab.click("Light off")
+  expect warns_of_unsaved_changes(tab)
+  tab.click("Battery")
+  tab.click("+ one AC")
+  expect not warns_of_unsaved_changes(tab)
+  tab.reload()
+  tab.click("Battery")
+  expect tab.value("Battery type") == "lead_acid" and tab.value("Load during a cut (W)") == "1500"
 }
