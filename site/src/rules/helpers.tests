@@ -1,4 +1,6 @@
+import ./appliance { Appliance }
 import ./clock { Minute, day, hour }
+import ./setup { Setup }
 import ./supply { State }
 import ./timeline { Timeline }
 
@@ -21,4 +23,17 @@ pub fn parts_of(timeline: Timeline) -> List<(State, Int)> {
 
 pub fn each_minute(timeline: Timeline) -> List<State> {
   timeline.stretches.flat_map(it => List.filled(it.length(), it.state))
+}
+
+pub const house: List<Appliance> = [
+  Appliance { name: "Fridge", watts: 180 },
+  Appliance { name: "Fan", watts: 90, count: 3, from: 18, until: 6 },
+  Appliance { name: "AC", watts: 900, from: 20, until: 22 },
+]
+
+// The usual setup, with these appliances. Their ids are their positions.
+pub fn listing(appliances: [Appliance]) -> Setup {
+  var setup = Setup { uses_appliances: true }
+  for index, appliance in appliances { _ = setup.put("{index}", appliance) }
+  setup
 }

@@ -1,5 +1,6 @@
 // What the electrician assumes about the house and the equipment.
 import json { Json }
+import ./appliance { Appliance }
 
 pub type Watts = Int where 1 <= it <= 100_000
 pub type WattHours = Int where 1 <= it <= 1_000_000
@@ -11,6 +12,7 @@ pub type OtherSize = KilowattHours where 0.01 <= it <= 1000.00
 const usual_sizes: List<WattHours> = [1000, 2000, 3500, 5000, 7500, 10_000, 15_000]
 
 pub const inverter_efficiency_percent = 90
+pub const most_appliances = 30
 
 // A battery wears out quickly if it's run flat, so only part of its rated size is used.
 pub table Chemistry | label: Str  | usable_percent: Size {
@@ -26,7 +28,11 @@ pub data Setup {
   charges_from_generator: Bool = false,
   runs_in_every_cut: Bool = true,
   other_size: OtherSize? = none,
-}
+  // Whether the list stands in for the steady `load`. Both are kept either way.
+  uses_appliances: Bool = false,
+  // Each is under an id, which stays its own whatever another tab adds or removes.
+  appliances: Map<Text, Appliance> = Map(),
+} where appliances.size <= most_appliances
 
 pub Setup is Json
 
@@ -37,6 +43,21 @@ pub fn Setup.sizes(self) -> List<WattHours> {
   sizes.sort()
   sizes
 }
+
+// Changes the appliance that has this id, or else adds it. Returns false if the list is too full.
+pub fn Setup.put(edit self, id: Str, appliance: Appliance) -> Bool {
+  claim result == ((old @appliances).has(id) or old @appliances.size < 30)
+  claim if result { @appliances.get(id) == appliance } else { identical(self, old self) }
+  claim every other: Text {
+    other == id or @appliances.get(other) == (old @appliances).get(other)
+  }
+
+  if @is_full() and not @appliances.has(id) { return false }
+  @appliances[id] = appliance
+  true
+}
+
+pub fn Setup.is_full(self) -> Bool { @appliances.size == most_appliances }
 
 // What the battery gives up to carry the load, in watts, with the inverter's losses.
 pub fn Setup.draw(self) -> Int { (@load * 100).ceil_div(inverter_efficiency_percent) }

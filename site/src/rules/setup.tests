@@ -1,0 +1,17 @@
+import json
+import ./helpers { house, listing }
+
+test "a full list refuses another appliance, but one that's on it can be changed" {
+  var setup = listing(List.filled(29, house[0]))
+  expect setup.put("last", house[0])
+  full = copy setup
+  expect not setup.put("another", house[1]) and setup == full
+  expect setup.put("3", house[1]) and setup.appliances.values()[3] == house[1]
+}
+
+test "settings from before there were appliances open as one steady load" {
+  saved = `{"load":604,"charger":50,"chemistry":"lead_acid","fuel_cost_an_hour":600,"charges_from_generator":true,"runs_in_every_cut":false,"other_size":null}`
+  setup = json.try_decode<Setup>(saved) else panic("old settings should open")
+  expect setup.load == 604 and setup.chemistry == :lead_acid
+  expect not setup.uses_appliances and setup.appliances.is_empty()
+}
