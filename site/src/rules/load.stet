@@ -1,6 +1,7 @@
 // What the house takes at each time, in watts, before the inverter's losses.
 import ./clock { hours_in_week }
 import ./setup { Setup }
+import ./timeline { Stretch, Timeline }
 
 pub spec fn load_in_hour(setup: Setup, hour_of_week: Int) -> Int {
   if setup.uses_appliances {
@@ -8,6 +9,15 @@ pub spec fn load_in_hour(setup: Setup, hour_of_week: Int) -> Int {
   } else {
     setup.load
   }
+}
+
+// 1 January 1970 was a Thursday.
+pub spec fn load_at(setup: Setup, minute: Int) -> Int {
+  load_in_hour(setup, (minute / 60 + 3 * 24) % 168)
+}
+
+pub spec fn has_load(stretch: Stretch, load: Int, setup: Setup) -> Bool {
+  every minute in stretch.from..stretch.to { load_at(setup, minute) == load }
 }
 
 // Returns the load in each hour of the week, from midnight on Monday morning.
@@ -18,4 +28,15 @@ pub fn week_of_loads(setup: Setup) -> List<Size> {
   if not setup.uses_appliances { return List.filled(hours_in_week, Size(setup.load)) }
   appliances = setup.appliances.values()
   List.filled_by(hours_in_week, hour => Size(appliances.sum(it => it.load_in(hour))))
+}
+
+// Returns the same minutes, in stretches that each have just one load if they're in a cut.
+pub fn split_by_load(history: Timeline, setup: Setup) -> Timeline {
+  claim result.from == history.from and result.to == history.to
+  claim result.minutes() == history.minutes()
+  claim every stretch in result.stretches {
+    not stretch.state.is_cut() or has_load(stretch, load_at(setup, stretch.from), setup)
+  }
+
+  if setup.uses_appliances { history.with_cuts_by_hour() } else { history }
 }

@@ -1,6 +1,6 @@
 // Turns a part of a replay into things to draw.
 import ./replay { Replay, Step }
-import ./setup { Setup }
+import ./setup { Setup, draw_for }
 import ./supply { State }
 import ./timeline { Timeline }
 
@@ -16,15 +16,24 @@ pub fn pieces(replay: Replay, part: Timeline) -> List<Piece> {
   var found = List<Piece>()
   for stretch in part.stretches {
     (from, to, state) = (stretch.from, stretch.to, stretch.state)
-    step = steps.first_where(it => it.stretch.from <= from < it.stretch.to)
-    flat_at = (step.map(it => it.stretch.from + it.carried) else from).clamp(from, to)
-    if from < flat_at {
-      found.push(Piece { from, to: flat_at, state, is_carried: true })
+
+    // A stretch may have several steps, which make one piece while the battery carries on.
+    var done = from
+    for step in steps {
+      start = max(step.stretch.from, from)
+      end = min(step.stretch.from + step.carried, to)
+      if start >= end { continue }
+      if done < start { found.push(Piece { from: done, to: start, state, is_carried: false }) }
+      if from < start == done {
+        found[found.size - 1].to = end
+      } else {
+        found.push(Piece { from: start, to: end, state, is_carried: true })
+      }
+
+      done = end
     }
 
-    if flat_at < to {
-      found.push(Piece { from: flat_at, to, state, is_carried: false })
-    }
+    if done < to { found.push(Piece { from: done, to, state, is_carried: false }) }
   }
 
   found
@@ -38,7 +47,10 @@ pub fn charge_line(replay: Replay, setup: Setup, part: Timeline) -> List<(Int, I
     highest_at = lowest_at + (step.after - step.lowest).ceil_div(setup.charger)
     for turn in [Int(step.stretch.from), lowest_at, highest_at, step.stretch.to] {
       minute = turn.clamp(part.from, part.to)
-      if line.last()?.0 != minute { line.push((minute, charge_at(minute, step, setup))) }
+
+      // A minute has two points if the battery went flat at once, and lost what it had.
+      point = (minute, charge_at(minute, step, setup))
+      if line.last() != point { line.push(point) }
     }
   }
 
@@ -47,6 +59,6 @@ pub fn charge_line(replay: Replay, setup: Setup, part: Timeline) -> List<(Int, I
 
 fn charge_at(minute: Int, step: Step, setup: Setup) -> Int {
   elapsed = minute - step.stretch.from
-  if elapsed < step.carried { return step.before - elapsed * setup.draw() }
+  if elapsed < step.carried { return step.before - elapsed * draw_for(step.load) }
   min(step.after, step.lowest + (elapsed - step.carried) * setup.charger)
 }

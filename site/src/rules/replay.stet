@@ -1,5 +1,7 @@
 // Replaying a history as if the house had had a battery. Energy is in watt-minutes throughout.
-import ./setup { Setup, WattHours }
+import ./clock { hour_of_week }
+import ./load { has_load, load_at, split_by_load, week_of_loads }
+import ./setup { Setup, WattHours, draw_for }
 import ./supply { State }
 import ./timeline { Stretch, Timeline, minutes_of }
 
@@ -7,7 +9,17 @@ part proofs/replay
 
 // What the battery did during one stretch. It carried the house for the first `carried` minutes,
 // which took it from `before` down to `lowest`, and then it may have charged up to `after`.
-pub data Step { stretch: Stretch, carried: Int, before: Int, lowest: Int, after: Int }
+pub data Step {
+  stretch: Stretch,
+  // The load as the stretch began. In a cut, it's the same throughout.
+  load: Size,
+  carried: Int,
+  before: Int,
+  lowest: Int,
+  after: Int,
+  // Whether it had gone flat in this run of the generator, by the time the stretch ended.
+  has_given_way: Bool,
+}
 
 pub data Replay { size: WattHours, capacity: Int, steps: List<Step> }
 
@@ -40,6 +52,11 @@ spec fn minutes_with_power(step: Step, setup: Setup) -> Int {
   if had_power { step.stretch.to - step.stretch.from - step.carried } else { 0 }
 }
 
+// Whether something is on, and the inverter can supply all of it.
+spec fn can_be_carried(load: Int, setup: Setup) -> Bool {
+  load > 0 and if setup.inverter is some(most) { load <= most }
+}
+
 // The limits that a battery keeps to in every stretch.
 spec fn is_lawful(step: Step, capacity: Int, setup: Setup) -> Bool {
   state = step.stretch.state
@@ -47,23 +64,26 @@ spec fn is_lawful(step: Step, capacity: Int, setup: Setup) -> Bool {
 
   stays_within_capacity = 0 <= step.lowest <= step.before <= capacity and step.after <= capacity
   charges_only_on_power = 0 <= step.after - step.lowest <= charging_minutes * setup.charger
-  pays_for_the_load = (step.before - step.lowest) * 90 >= step.carried * setup.load * 100
+  pays_for_the_load = (step.before - step.lowest) * 90 >= step.carried * step.load * 100
   carries_only_in_cuts = step.carried == 0 or state is :generator | :no_power
+  carries_only_what_it_can = step.carried == 0 or can_be_carried(step.load, setup)
 
   0 <= step.carried <= step.stretch.to - step.stretch.from
     and stays_within_capacity
     and charges_only_on_power
     and pays_for_the_load
     and carries_only_in_cuts
+    and carries_only_what_it_can
 }
 
 // A battery that did nothing would be lawful, so this says what it has to do. Between them, the two
 // leave just one answer for each stretch.
 spec fn does_its_part(step: Step, capacity: Int, setup: Setup, has_given_way: Bool) -> Bool {
   state = step.stretch.state
-  is_wanted =
+  is_its_turn =
     (state == :generator and not has_given_way) or (state == :no_power and setup.runs_in_every_cut)
-  draw = (setup.load * 10 + 8) / 9  // The inverter passes on nine tenths, and this rounds up.
+  is_wanted = is_its_turn and can_be_carried(step.load, setup)
+  draw = (step.load * 10 + 8) / 9  // The inverter passes on nine tenths, and this rounds up.
 
   left = step.before - step.carried * draw
   goes_flat = is_wanted and step.carried < step.stretch.to - step.stretch.from
@@ -76,20 +96,31 @@ spec fn does_its_part(step: Step, capacity: Int, setup: Setup, has_given_way: Bo
   charges_until_full = step.after == capacity
     or step.after - step.lowest == minutes_with_power(step, setup) * setup.charger
 
-  carries_until_flat and charges_until_full and (is_wanted or step.carried == 0)
+  gives_way_for_the_run =
+    step.has_given_way == (state == :generator and (has_given_way or goes_flat))
+
+  carries_until_flat
+    and charges_until_full
+    and gives_way_for_the_run
+    and (is_wanted or step.carried == 0)
 }
 
 // Whether the generator had taken over from a flat battery as a step began.
 spec fn follows_a_flat_battery(steps: [Step], index: Int) -> Bool {
   last = steps.get(index - 1) else return false
-  last.stretch.state == :generator and last.stretch.from + last.carried < last.stretch.to
+  last.has_given_way
 }
 
 pub fn replay_with(size: WattHours, setup: Setup, history: Timeline) -> Replay {
   claim result.capacity <= size * 60
   claim result.size == size
   claim result.capacity * 100 == size * 60 * if setup.chemistry == :lead_acid { 50 } else { 90 }
-  claim result.steps.map(it => it.stretch) == history.stretches
+  claim result.steps.map(it => it.stretch) == split_by_load(history, setup).stretches
+  claim every step in result.steps { step.load == load_at(setup, step.stretch.from) }
+  claim every step in result.steps {
+    not step.stretch.state.is_cut() or has_load(step.stretch, step.load, setup)
+  }
+
   claim every step in result.steps { is_lawful(step, result.capacity, setup) }
   claim every index, step in result.steps {
     does_its_part(step, result.capacity, setup, follows_a_flat_battery(result.steps, index))
@@ -107,14 +138,17 @@ pub fn replay_with(size: WattHours, setup: Setup, history: Timeline) -> Replay {
     <= history.minutes().count(it => it == :generator)
 
   capacity = setup.capacity(size)
+  loads = week_of_loads(setup)
+  split = split_by_load(history, setup)
   var steps = List<Step>()
-  for index, stretch in history.stretches {
+  for index, stretch in split.stretches {
     invariant steps.sum(it => it.carried_in(:generator))
-      <= minutes_of(history.stretches[..index]).count(it => it == :generator)
+      <= minutes_of(split.stretches[..index]).count(it => it == :generator)
 
     charge = steps.last()?.after else 0
-    has_given_way = steps.last() is some(last) and last.ended_on_generator()
-    steps.push(step_through(stretch, charge, capacity, setup, has_given_way))
+    has_given_way = steps.last()?.has_given_way else false
+    load = loads[hour_of_week(stretch.from)]
+    steps.push(step_through(stretch, load, charge, capacity, setup, has_given_way))
   }
 
   Replay { size, capacity, steps }
@@ -134,7 +168,7 @@ pub proof fn a_larger_battery_never_saves_less(
     replay_with(small, setup, history),
     replay_with(large, setup, history),
     setup,
-    history.stretches.size,
+    split_by_load(history, setup).stretches.size,
   )
 }
 
@@ -145,41 +179,48 @@ spec fn is_unbroken(steps: [Step]) -> Bool {
   }
 }
 
-fn Step.ended_on_generator(self) -> Bool {
-  @stretch.state == :generator and @carried < @stretch.length()
-}
-
 // Once a flat battery `has_given_way` to the generator, that runs for as long as it really did.
 fn step_through(
   stretch: Stretch,
+  load: Size,
   before: Int,
   capacity: Int,
   setup: Setup,
   has_given_way: Bool,
 ) -> Step {
   require 0 <= before <= capacity
-  claim result.stretch == stretch and result.before == before
+  claim result.stretch == stretch and result.load == load and result.before == before
   claim is_lawful(result, capacity, setup)
   claim does_its_part(result, capacity, setup, has_given_way)
 
   // In the generator's place, the battery carries on until it hasn't a minute left in it.
-  claim if stretch.state == :generator and not has_given_way {
-    result.carried == stretch.length() or result.lowest < setup.draw()
+  claim if stretch.state == :generator and not has_given_way and can_be_carried(load, setup) {
+    result.carried == stretch.length() or result.lowest < draw_for(load)
   }
 
-  (is_needed, can_charge) = match stretch.state {
+  (is_its_turn, can_charge) = match stretch.state {
     :grid | :both => (false, true)
     :generator => (not has_given_way, setup.charges_from_generator)
     :no_power => (setup.runs_in_every_cut, false)
     :unknown => (false, false)
   }
 
-  carried = if is_needed { min(stretch.length(), before / setup.draw()) } else { 0 }
+  is_needed = is_its_turn and load > 0 and not setup.is_too_much(load)
+  carried = if is_needed { min(stretch.length(), before / draw_for(load)) } else { 0 }
 
   // A battery that goes flat spends its last part of a minute too, and gets no credit for that.
-  lowest = if is_needed { max(0, before - stretch.length() * setup.draw()) } else { before }
+  lowest = if is_needed { max(0, before - stretch.length() * draw_for(load)) } else { before }
   gain = if can_charge { (stretch.length() - carried) * setup.charger } else { 0 }
-  Step { stretch, carried, before, lowest, after: min(capacity, lowest + gain) }
+  goes_flat = is_needed and carried < stretch.length()
+  Step {
+    stretch,
+    load,
+    carried,
+    before,
+    lowest,
+    after: min(capacity, lowest + gain),
+    has_given_way: stretch.state == :generator and (has_given_way or goes_flat),
+  }
 }
 
 // Returns the smallest battery that saves at least nine tenths of what the best one does.

@@ -32,6 +32,8 @@ pub data Setup {
   uses_appliances: Bool = false,
   // Each is under an id, which stays its own whatever another tab adds or removes.
   appliances: Map<Text, Appliance> = Map(),
+  // The most that the inverter can supply, or none for no limit.
+  inverter: Watts? = none,
 } where appliances.size <= most_appliances
 
 pub Setup is Json
@@ -59,8 +61,10 @@ pub fn Setup.put(edit self, id: Str, appliance: Appliance) -> Bool {
 
 pub fn Setup.is_full(self) -> Bool { @appliances.size == most_appliances }
 
-// What the battery gives up to carry the load, in watts, with the inverter's losses.
-pub fn Setup.draw(self) -> Int { (@load * 100).ceil_div(inverter_efficiency_percent) }
+pub fn Setup.is_too_much(self, load: Size) -> Bool { @inverter is some(most) and load > most }
+
+// What the battery gives up to carry a load, in watts, with the inverter's losses.
+pub fn draw_for(load: Size) -> Int { (load * 100).ceil_div(inverter_efficiency_percent) }
 
 // How much a battery of this rated size can hold for use, in watt-minutes.
 pub fn Setup.capacity(self, size: WattHours) -> Int { size * 60 * @chemistry.usable_percent / 100 }

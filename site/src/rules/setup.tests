@@ -13,5 +13,5 @@ test "settings from before there were appliances open as one steady load" {
   saved = `{"load":604,"charger":50,"chemistry":"lead_acid","fuel_cost_an_hour":600,"charges_from_generator":true,"runs_in_every_cut":false,"other_size":null}`
   setup = json.try_decode<Setup>(saved) else panic("old settings should open")
   expect setup.load == 604 and setup.chemistry == :lead_acid
-  expect not setup.uses_appliances and setup.appliances.is_empty()
+  expect not setup.uses_appliances and setup.appliances.is_empty() and setup.inverter is none
 }

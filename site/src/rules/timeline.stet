@@ -1,6 +1,6 @@
 // A span of time in which every minute has exactly one state.
 import json { Json }
-import ./clock { Minute }
+import ./clock { Minute, hour }
 import ./supply { State }
 
 // The minutes from `from` up to, but not including, `to`. A rough one was filled in from memory.
@@ -125,6 +125,46 @@ pub fn Timeline.window(self, from: Int, to: Int) -> Timeline {
   part.extend(@from.clamp(part.from, end), :unknown)
   if part.to < end { part.copy_from(self, end) }
   part
+}
+
+// Returns the same minutes, with a new stretch beginning at each hour of a cut.
+pub fn Timeline.with_cuts_by_hour(self) -> Timeline {
+  claim result.from == @from and result.to == @to and result.minutes() == @minutes()
+  claim result.has_cuts_by_hour()
+
+  var split = Timeline.starting(@from)
+  for index, stretch in @stretches {
+    invariant split.from == @from and split.minutes() == minutes_of(@stretches[..index])
+    invariant split.has_cuts_by_hour()
+
+    proof stretch_is_in_place(self, index)
+
+    split.add_by_hour(stretch.to, stretch.state)
+  }
+
+  split
+}
+
+pub spec fn Timeline.has_cuts_by_hour(self) -> Bool {
+  every stretch in @stretches {
+    not stretch.state.is_cut() or stretch.from / 60 == (stretch.to - 1) / 60
+  }
+}
+
+fn Timeline.add_by_hour(edit self, to: Minute, state: State) {
+  require @to <= to
+  claim @from == old @from and @to == to
+  claim @minutes() == old @minutes() + List.filled(to - old @to, state)
+  claim if old @has_cuts_by_hour() { @has_cuts_by_hour() }
+
+  while @to < to {
+    invariant old @to <= @to <= to
+    invariant @minutes() == old @minutes() + List.filled(@to - old @to, state)
+
+    end = if state.is_cut() { min(to, (@to / hour + 1) * hour) } else { to }
+    @stretches.push(Stretch { from: @to, to: end, state })
+    @to = end
+  }
 }
 
 // Writes a stretch over whatever was there, and leaves every other minute as it was.

@@ -12,6 +12,8 @@ proof fn larger_stays_ahead(small: Replay, large: Replay, setup: Setup, count: S
   require small.capacity <= large.capacity and not setup.charges_from_generator
   require follows_the_rules(small, setup) and follows_the_rules(large, setup)
   require small.steps.map(it => it.stretch) == large.steps.map(it => it.stretch)
+  require every step in small.steps { step.load == load_at(setup, step.stretch.from) }
+  require every step in large.steps { step.load == load_at(setup, step.stretch.from) }
   require count <= small.steps.size
   claim minutes_carried(small.steps[..count], :generator)
     <= minutes_carried(large.steps[..count], :generator)
@@ -42,7 +44,9 @@ proof fn step_stays_ahead(
   is_large_flat: Bool,
   setup: Setup,
 ) {
-  require small.stretch == large.stretch and not setup.charges_from_generator
+  require small.stretch == large.stretch
+    and small.load == large.load
+    and not setup.charges_from_generator
   require small_capacity <= large_capacity and small.before <= large.before
   require (not is_small_flat or small.before == 0) and (not is_large_flat or large.before == 0)
   require is_lawful(small, small_capacity, setup) and is_lawful(large, large_capacity, setup)
