@@ -45,6 +45,54 @@ fn Step.carried_in(self, state: State) -> Int {
   if @stretch.state == state { @carried } else { 0 }
 }
 
+// Why the generator would still have run.
+pub table Reason | label: Str {
+  grid_on        | "Grid was on"
+  nothing_on     | "Nothing on the list was on"
+  too_much       | "Too much for the inverter"
+  flat           | "Battery was flat"
+}
+
+// The generator's minutes that are left for this reason.
+pub fn Replay.left(self, reason: Reason, setup: Setup) -> Int {
+  claim result == minutes_left(@steps, reason, setup)
+
+  @steps.sum(it => if it.reason(setup) == reason { it.stretch.length() - it.carried } else { 0 })
+}
+
+fn Step.reason(self, setup: Setup) -> Reason? {
+  match @stretch.state {
+    :both => :grid_on
+    :generator if @load == 0 => :nothing_on
+    :generator if setup.is_too_much(@load) => :too_much
+    :generator => :flat
+    else => none
+  }
+}
+
+// Each minute goes to the first reason that fits.
+spec fn minutes_left(steps: [Step], reason: Reason, setup: Setup) -> Int {
+  steps.sum(step => {
+    is_in_a_cut = step.stretch.state == :generator
+    fits = match reason {
+      :grid_on => step.stretch.state == :both
+      :nothing_on => is_in_a_cut and step.load == 0
+      :too_much => is_in_a_cut and step.load > 0 and not can_be_carried(step.load, setup)
+      :flat => is_in_a_cut and can_be_carried(step.load, setup)
+    }
+
+    if fits { step.stretch.to - step.stretch.from - step.carried } else { 0 }
+  })
+}
+
+spec fn minutes_accounted_for(steps: [Step], setup: Setup) -> Int {
+  minutes_carried(steps, :generator)
+    + minutes_left(steps, :grid_on, setup)
+    + minutes_left(steps, :nothing_on, setup)
+    + minutes_left(steps, :too_much, setup)
+    + minutes_left(steps, :flat, setup)
+}
+
 // The minutes of a step in which there was power to charge from.
 spec fn minutes_with_power(step: Step, setup: Setup) -> Int {
   state = step.stretch.state
@@ -137,6 +185,16 @@ pub fn replay_with(size: WattHours, setup: Setup, history: Timeline) -> Replay {
   claim result.steps.sum(it => it.carried_in(:generator))
     <= history.minutes().count(it => it == :generator)
 
+  // The time saved and the four reasons add up to exactly the generator's time.
+  claim minutes_accounted_for(result.steps, setup)
+    == history.minutes().count(it => it is :generator | :both)
+
+  // Nobody is told to buy a larger battery for time in which it wasn't flat.
+  claim every step in result.steps {
+    minutes_left([step], :flat, setup) == 0
+      or (step.has_given_way and step.stretch.state == :generator)
+  }
+
   capacity = setup.capacity(size)
   loads = week_of_loads(setup)
   split = split_by_load(history, setup)
@@ -144,6 +202,9 @@ pub fn replay_with(size: WattHours, setup: Setup, history: Timeline) -> Replay {
   for index, stretch in split.stretches {
     invariant steps.sum(it => it.carried_in(:generator))
       <= minutes_of(split.stretches[..index]).count(it => it == :generator)
+
+    invariant minutes_accounted_for(steps, setup)
+      == minutes_of(split.stretches[..index]).count(it => it is :generator | :both)
 
     charge = steps.last()?.after else 0
     has_given_way = steps.last()?.has_given_way else false

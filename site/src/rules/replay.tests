@@ -84,7 +84,7 @@ fn slow_loads(setup: Setup) -> List<Int> {
 }
 
 // What happened in a minute, and the charge as it ended.
-type Fate = carried | not_carried
+type Fate = carried | left(Reason) | no_generator
 data SlowMinute { state: State, fate: Fate, charge: Int }
 
 // Goes a minute at a time, from `start` minutes after midnight on a Monday.
@@ -114,7 +114,17 @@ fn slow_replay(size: Int, setup: Setup, start: Int, minutes: [State]) -> List<Sl
       charge = min(capacity, charge + setup.charger)
     }
 
-    found.push(SlowMinute { state, fate: if is_carried { :carried } else { :not_carried }, charge })
+    fate: Fate = if is_carried {
+      :carried
+    } else if state == :both {
+      :left(:grid_on)
+    } else if state != :generator {
+      :no_generator
+    } else {
+      :left(if load == 0 { :nothing_on } else if is_too_much { :too_much } else { :flat })
+    }
+
+    found.push(SlowMinute { state, fate, charge })
   }
 
   found
@@ -133,6 +143,9 @@ fn expect_slow_answers(
   expect replay.saved() == slow.count(it => it.state == :generator and it.fate == :carried)
   expect replay.lit() == slow.count(it => it.state == :no_power and it.fate == :carried)
   expect (replay.steps.last()?.after else 0) == (slow.last()?.charge else 0)
+  for reason in Reason.all {
+    expect replay.left(reason, setup) == slow.count(it => it.fate == :left(reason))
+  }
 
   // The strips and the graph agree too.
   drawn =

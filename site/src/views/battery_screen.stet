@@ -1,8 +1,8 @@
 // What a battery of each size would have saved.
 import ../rules/clock { week }
-import ../rules/replay { Replay, best_fit, replay_with }
+import ../rules/replay { Reason, Replay, best_fit, replay_with }
 import ../rules/setup { WattHours }
-import ../rules/totals { Totals, minutes_in, totals_of }
+import ../rules/totals { Totals, totals_of }
 import ../rules/words
 import ../settings
 import ../shown
@@ -50,6 +50,7 @@ pub view BatteryScreen() {
     <section class="card stack outcome">
       <h2>"With a {words.kilowatt_hours(@chosen.size)} battery"</h2>
       <Outcome replay={@chosen} counted={@counted}/>
+      <Reasons replay={@chosen}/>
     </section>
     <ReplayWeek history={shown.history} replay={@chosen} setup={settings.setup}/>
   </Report>
@@ -85,7 +86,6 @@ view SizeBar(replay: Replay, generator: Int, is_best: Bool, ...button) {
 
 view Outcome(replay: Replay, counted: Totals) {
   live saved = replay.saved()
-  live overlap = minutes_in(shown.history, :both)
 
   <dl class="figures">
     <div>
@@ -96,7 +96,6 @@ view Outcome(replay: Replay, counted: Totals) {
     <div>
       <dt>"Generator time left"</dt>
       <dd>{words.length(counted.generator - @saved)}</dd>
-      if @overlap > 0 { <dd>"{words.length(@overlap)} of it with the grid on"</dd> }
     </div>
     <div>
       <dt>"Dark hours lit"</dt>
@@ -111,4 +110,16 @@ view Outcome(replay: Replay, counted: Totals) {
       }
     </div>
   </dl>
+}
+
+view Reasons(replay: Replay) {
+  <h3>"Generator time left, by reason"</h3>
+  <ul class="reasons">
+    for reason in Reason.all {
+      minutes = replay.left(reason, settings.setup)
+      <li class.muted={minutes == 0}>
+        <span>{reason.label}</span>" "<b>{words.length(minutes)}</b>
+      </li>
+    }
+  </ul>
 }

@@ -40,9 +40,15 @@ test "the best fit is shown until another size is picked" {
   tab.click(css("[data-size='2000']"))
   expect tab.texts(css(".outcome dd")) == [
     "3 h 27 min", "Of 14 h 15 min",
-    "10 h 48 min", "45 min of it with the grid on",
+    "10 h 48 min",
     "3 h 45 min", "Of 3 h 45 min",
     "₦3,450", "About ₦51,750 a month",
+  ]
+  expect tab.texts(css(".reasons li")) == [
+    "Grid was on 45 min",
+    "Nothing on the list was on 0 min",
+    "Too much for the inverter 0 min",
+    "Battery was flat 10 h 3 min",
   ]
   enter(tab, "Fuel (₦ an hour)", "600")
   tab.click(css("[data-size='1000']"))
