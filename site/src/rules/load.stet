@@ -1,5 +1,5 @@
 // What the house takes at each time, in watts, before the inverter's losses.
-import ./clock { hours_in_week }
+import ./clock { hour_of_week, hours_in_week }
 import ./setup { Setup }
 import ./timeline { Stretch, Timeline }
 
@@ -39,4 +39,31 @@ pub fn split_by_load(history: Timeline, setup: Setup) -> Timeline {
   }
 
   if setup.uses_appliances { history.with_cuts_by_hour() } else { history }
+}
+
+spec fn is_in_a_cut(history: Timeline, minute: Int) -> Bool {
+  history.minutes().get(minute - history.from) is some(:generator | :no_power)
+}
+
+// Returns none if there were no cuts.
+pub fn highest_load_in_a_cut(history: Timeline, setup: Setup) -> Size? {
+  claim every minute in history.from..history.to {
+    not is_in_a_cut(history, minute) or (result is some(most) and load_at(setup, minute) <= most)
+  }
+
+  claim if result is some(most) {
+    any minute in history.from..history.to {
+      is_in_a_cut(history, minute) and load_at(setup, minute) == most
+    }
+  }
+
+  loads = week_of_loads(setup)
+  var highest: Size? = none
+  for stretch in split_by_load(history, setup).stretches {
+    if stretch.state.is_cut() {
+      highest = max(highest else 0, loads[hour_of_week(stretch.from)])
+    }
+  }
+
+  highest
 }

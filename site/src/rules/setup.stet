@@ -63,6 +63,13 @@ pub fn Setup.is_full(self) -> Bool { @appliances.size == most_appliances }
 
 pub fn Setup.is_too_much(self, load: Size) -> Bool { @inverter is some(most) and load > most }
 
+// Reads a number of watts as it's typed, with or without its comma.
+pub fn read_watts(typed: Str) -> Watts? {
+  text = typed.trim()
+  watts = try Watts.of(try text.replace(",", "").to_int())
+  if text.has(',') and text != watts.with_commas() { none } else { watts }
+}
+
 // What the battery gives up to carry a load, in watts, with the inverter's losses.
 pub fn draw_for(load: Size) -> Int { (load * 100).ceil_div(inverter_efficiency_percent) }
 

@@ -15,3 +15,8 @@ test "settings from before there were appliances open as one steady load" {
   expect setup.load == 604 and setup.chemistry == :lead_acid
   expect not setup.uses_appliances and setup.appliances.is_empty() and setup.inverter is none
 }
+
+test "watts may have a comma, but only in its place" {
+  expect ["1", " 1500 ", "1,500", "100,000"].filter_map(read_watts) == [1, 1500, 1500, 100_000]
+  expect ["", "0", "-5", "100001", "1,5", "1.5", "lots"].all(it => read_watts(it) is none)
+}

@@ -60,6 +60,8 @@ pub fn kilowatt_hours(watt_hours: Int) -> Text {
   "{(F64(watt_hours) / 1000.0).to_fixed(decimals)} kWh"
 }
 
+pub fn watts(amount: Int) -> Text { "{amount.with_commas()} W" }
+
 pub fn naira(amount: Int) -> Text { "₦{amount.with_commas()}" }
 
 expect [0, 59, 60, 61, 60_000].map(length) == ["0 min", "59 min", "1 h", "1 h 1 min", "1,000 h"]

@@ -1,6 +1,9 @@
 // The fields for the replay's assumptions.
-import ../rules/setup { Chemistry, Watts, inverter_efficiency_percent }
+import ../rules/load { highest_load_in_a_cut }
+import ../rules/setup { Chemistry, Watts, inverter_efficiency_percent, read_watts }
+import ../rules/words
 import ../settings
+import ../shown
 
 table Household | label: Str        | load: Watts {
   small         | "Lights and fans" | 200
@@ -12,6 +15,7 @@ pub view Assumptions() {
   <section class="card stack assumptions">
     <h2>"The house and the equipment"</h2>
     <Load/>
+    <Inverter/>
     <Equipment/>
     <Habits/>
     <small class="muted">
@@ -45,6 +49,42 @@ view Load() {
       </button>
     }
   </div>
+}
+
+view Inverter() {
+  var is_refused = false
+
+  live highest = highest_load_in_a_cut(shown.history, settings.setup)
+
+  // A number field would pass off some slips as a blank, which takes the limit away.
+  fn enter(typed: Str) {
+    size = read_watts(typed)
+    @is_refused = size is none and not typed.is_blank()
+    if not @is_refused { settings.change(it => it.inverter = size) }
+  }
+
+  <div class="fields">
+    <label>
+      "Inverter (W)"
+      <input
+        inputmode="numeric"
+        placeholder="No limit"
+        value={settings.setup.inverter.map(it => "{it}") else ""}
+        on.change={enter(value)}
+      />
+    </label>
+    <dl class="figures highest">
+      <div>
+        <dt>"Highest load in a cut"</dt>
+        <dd>if @highest is some(load) { {words.watts(load)} } else { "–" }</dd>
+      </div>
+    </dl>
+  </div>
+  if @is_refused {
+    <p class="alert danger" role="alert">
+      "The inverter is unchanged. Give a whole number of watts from 1 to 100,000, or leave it blank."
+    </p>
+  }
 }
 
 view Equipment() {

@@ -122,3 +122,35 @@ test "a setting that can't be stored is warned of, on any screen, until the sett
   tab.click("Battery")
   expect tab.value("Battery type") == "lead_acid" and tab.value("Load during a cut (W)") == "1500"
 }
+
+test "a steady load is carried only within the inverter's size, and blank means no limit" {
+  tab = open_weekend()
+  expect tab.texts(css(".highest dd")) == ["450 W"] and tab.value("Inverter (W)") == ""
+  enter(tab, "Inverter (W)", "450")
+  expect savings(tab)[0] == "1 h 3 min"
+  enter(tab, "Inverter (W)", "449")
+  expect savings(tab).all(it => it == "0 min")
+  expect tab.texts(css(".reasons b")) == ["45 min", "0 min", "13 h 30 min", "0 min"]
+  enter(tab, "Inverter (W)", "")
+  expect savings(tab)[0] == "1 h 3 min"
+}
+
+test "an inverter that makes no sense is refused with a reason, and changes nothing" {
+  tab = open_weekend()
+  enter(tab, "Inverter (W)", "449")
+  saved = tab.stored(:local, "setup")
+  enter(tab, "Inverter (W)", each("0", "100001", "-5", "1.5", "lots"))
+  expect tab.has_text(role(:alert), "Give a whole number of watts from 1 to 100,000")
+  expect savings(tab)[0] == "0 min" and tab.stored(:local, "setup") == saved
+  expect tab.value("Inverter (W)") == "449"
+  enter(tab, "Inverter (W)", "100,000")
+  expect savings(tab)[0] == "1 h 3 min" and tab.count(role(:alert)) == 0
+}
+
+test "with no cut in the period, the highest load is a dash" {
+  tab = open_with([(:no_power, 60), (:grid, 7 * 24 * 60 - 60), (:both, 60)])
+  tab.click("Battery")
+  expect tab.texts(css(".highest dd")) == ["450 W"]
+  tab.click("7 days")
+  expect tab.texts(css(".highest dd")) == ["–"]
+}
