@@ -4,6 +4,7 @@ import ../rules/setup { Chemistry, Watts, inverter_efficiency_percent, read_watt
 import ../rules/words
 import ../settings
 import ../shown
+import ./appliances { Appliances }
 
 table Household | label: Str        | load: Watts {
   small         | "Lights and fans" | 200
@@ -14,7 +15,17 @@ table Household | label: Str        | load: Watts {
 pub view Assumptions() {
   <section class="card stack assumptions">
     <h2>"The house and the equipment"</h2>
-    <Load/>
+    <div class="segmented kinds" role="group" aria-label="Kind of load">
+      for is_list in [false, true] {
+        <button
+          aria-pressed={settings.setup.uses_appliances == is_list}
+          on.click={settings.change(it => it.uses_appliances = is_list)}
+        >
+          if is_list { "Appliances" } else { "One steady load" }
+        </button>
+      }
+    </div>
+    if settings.setup.uses_appliances { <Appliances/> } else { <Load/> }
     <Inverter/>
     <Equipment/>
     <Habits/>

@@ -2,7 +2,7 @@
 // the generator's. It then charges for 15 hours, lights 45, and meets 270. With the usual
 // assumptions, each kWh of its size lasts 108 minutes.
 import test_tabs { BrowserTab, css, role, wait }
-import ./pages { open_with, pieces, warns_of_unsaved_changes, weekend }
+import ./pages { open_with, pieces, savings, warns_of_unsaved_changes, weekend }
 
 with test_tabs
 
@@ -11,8 +11,6 @@ fn open_weekend() -> BrowserTab {
   tab.click("Battery")
   tab
 }
-
-fn savings(tab: BrowserTab) -> List<Text> { tab.texts(css(".saved b")) }
 
 fn enter(tab: BrowserTab, field: Str, text: Str) {
   tab.type(field, text)

@@ -4,6 +4,7 @@ import test_tabs { BrowserTab, css, open_tab, wait }
 import ../rules/clock { day, hour }
 import ../rules/diary { Diary }
 import ../rules/helpers { timeline_of }
+import ../rules/setup { Setup }
 import ../rules/supply { State }
 import ../wall_clock { Phone }
 
@@ -44,6 +45,11 @@ pub fn open_with(parts: [(State, Int)]) -> BrowserTab {
 pub fn saved_diary(tab: BrowserTab) -> Diary {
   json.try_decode<Diary>(tab.stored(:unsent, "diary") else "") else panic("a diary should be saved")
 }
+
+pub fn use_setup(tab: BrowserTab, setup: Setup) { tab.store(:local, "setup", json.encode(setup)) }
+
+// Reads what each size of battery saves, from the smallest up.
+pub fn savings(tab: BrowserTab) -> List<Text> { tab.texts(css(".saved b")) }
 
 pub fn come_back_after(tab: BrowserTab, time: Duration) -> BrowserTab {
   tab.close()

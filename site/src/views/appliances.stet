@@ -1,0 +1,90 @@
+// The list of what the house runs.
+import icons { Icon }
+import page
+import ../rules/appliance { Appliance }
+import ../rules/setup { most_appliances }
+import ../rules/words
+import ../settings
+
+// These are guesses, for the electrician to change.
+const common: List<Appliance> = [
+  Appliance { name: "Bulb", watts: 10, count: 6, from: 18, until: 23 },
+  Appliance { name: "Fan", watts: 90, from: 18, until: 6 },
+  Appliance { name: "TV", watts: 100, from: 18, until: 23 },
+  Appliance { name: "Fridge", watts: 180 },
+  Appliance { name: "Freezer", watts: 250 },
+  Appliance { name: "Laptop", watts: 60, from: 9, until: 17, days: :weekdays },
+  Appliance { name: "AC", watts: 900, from: 20, until: 22 },
+  Appliance { name: "Pump", watts: 750, from: 6, until: 7 },
+]
+
+fn add(appliance: Appliance) {
+  id = page.uuid()
+  settings.change(it => _ = it.put(id, appliance))
+}
+
+fn tick(id: Str, is_ticked: Bool) {
+  settings.change(it => if edit it.appliances.get(id) is some(appliance) {
+    appliance.is_ticked = is_ticked
+  })
+}
+
+// The buttons are above the list, so that they don't move from under a finger as it grows.
+pub view Appliances() {
+  <div class="common" role="group" aria-label="Common appliances">
+    for appliance in common key appliance.name {
+      <button
+        class="small"
+        aria-label="Add {appliance.name}"
+        disabled={settings.setup.is_full()}
+        on.click={add(appliance)}
+      >
+        <Icon name={icons.plus}/>{appliance.name}
+      </button>
+    }
+  </div>
+  <p class="muted tally" role="status">
+    if settings.setup.appliances.is_empty() {
+      "The list is empty. Add what the battery should run."
+    } else if settings.setup.is_full() {
+      "The list is full, with {most_appliances}. Remove one to add another."
+    } else {
+      "{settings.setup.appliances.size} of {most_appliances} on the list. Only the ticked ones count."
+    }
+  </p>
+  <ul class="list appliances" aria-label="Appliances on the list">
+    for id, appliance in settings.setup.appliances {
+      <li class.unticked={not appliance.is_ticked}>
+        <label>
+          <input
+            type="checkbox"
+            aria-label={appliance.name}
+            checked={appliance.is_ticked}
+            on.change={tick(id, checked)}
+          />
+          <span>
+            <b>{appliance.name}</b>" {power(appliance)} "<small>{times(appliance)}</small>
+          </span>
+        </label>
+      </li>
+    }
+  </ul>
+}
+
+fn power(appliance: Appliance) -> Text {
+  one = words.watts(appliance.watts)
+  if appliance.count == 1 { one } else { "{appliance.count} × {one}" }
+}
+
+fn times(appliance: Appliance) -> Text {
+  (from, until) = (words.hour_of_day(appliance.from), words.hour_of_day(appliance.until))
+  hours = if from != until {
+    "{from} to {until}"
+  } else if appliance.from == 0 or appliance.days == :every_day {
+    "24 hours"
+  } else {
+    "24 hours from {from}"
+  }
+
+  "{appliance.days.label}, {hours}"
+}
