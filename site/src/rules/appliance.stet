@@ -2,8 +2,9 @@
 import json { Json }
 import ./pattern { HourOfDay, Weekday }
 
-pub type ApplianceWatts = Int where 1 <= it <= 10_000
-pub type HowMany = Int where 1 <= it <= 50
+pub type Name = Text where not it.is_blank(), "Give it a name."
+pub type ApplianceWatts = Int where 1 <= it <= 10_000, "Give from 1 to 10,000 watts."
+pub type HowMany = Int where 1 <= it <= 50, "Give a number from 1 to 50."
 
 pub table Days | label: Str {
   every_day    | "Every day"
@@ -22,7 +23,7 @@ table includes(days: Days, weekday: Weekday) -> Bool {
 
 // If `from` and `until` are the same hour, it's on for 24 hours.
 pub data Appliance {
-  name: Text,
+  name: Name,
   watts: ApplianceWatts,
   count: HowMany = 1,
   from: HourOfDay = 0,

@@ -23,7 +23,10 @@ pub fn pieces(replay: Replay, part: Timeline) -> List<Piece> {
       start = max(step.stretch.from, from)
       end = min(step.stretch.from + step.carried, to)
       if start >= end { continue }
-      if done < start { found.push(Piece { from: done, to: start, state, is_carried: false }) }
+      if done < start {
+        found.push(Piece { from: done, to: start, state, is_carried: false })
+      }
+
       if from < start == done {
         found[found.size - 1].to = end
       } else {
@@ -33,7 +36,9 @@ pub fn pieces(replay: Replay, part: Timeline) -> List<Piece> {
       done = end
     }
 
-    if done < to { found.push(Piece { from: done, to, state, is_carried: false }) }
+    if done < to {
+      found.push(Piece { from: done, to, state, is_carried: false })
+    }
   }
 
   found

@@ -1,5 +1,6 @@
-.common { display: grid; grid-template-columns: repeat(auto-fill, minmax(5.2rem, 1fr)); gap: 0.35rem; }
+.common { display: grid; grid-template-columns: repeat(4, minmax(0, 1fr)); gap: 0.35rem; }
 .common button { gap: 0.15rem; min-height: 2.5rem; padding-inline: 0.3rem; font-size: 0.85rem; }
+.other { grid-column: 1 / -1; }
 .tally { font-size: 0.85rem; }
 
 .appliances li { gap: 0.25rem; padding: 0; }

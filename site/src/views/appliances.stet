@@ -5,6 +5,7 @@ import ../rules/appliance { Appliance }
 import ../rules/setup { most_appliances }
 import ../rules/words
 import ../settings
+import ./appliance_form { ApplianceForm }
 
 // These are guesses, for the electrician to change.
 const common: List<Appliance> = [
@@ -42,6 +43,13 @@ pub view Appliances() {
         <Icon name={icons.plus}/>{appliance.name}
       </button>
     }
+    <button
+      class="small other"
+      disabled={settings.setup.is_full()}
+      on.click={appliance_form.open_blank()}
+    >
+      "Add another kind"
+    </button>
   </div>
   <p class="muted tally" role="status">
     if settings.setup.appliances.is_empty() {
@@ -52,7 +60,7 @@ pub view Appliances() {
       "{settings.setup.appliances.size} of {most_appliances} on the list. Only the ticked ones count."
     }
   </p>
-  <ul class="list appliances" aria-label="Appliances on the list">
+  <ul class="list appliances" aria-label="Appliances on the list" tabindex="-1">
     for id, appliance in settings.setup.appliances {
       <li class.unticked={not appliance.is_ticked}>
         <label>
@@ -66,9 +74,17 @@ pub view Appliances() {
             <b>{appliance.name}</b>" {power(appliance)} "<small>{times(appliance)}</small>
           </span>
         </label>
+        <button
+          class="ghost icon"
+          aria-label="Change {appliance.name}"
+          on.click={appliance_form.open(id, appliance)}
+        >
+          <Icon name={icons.pencil}/>
+        </button>
       </li>
     }
   </ul>
+  <ApplianceForm/>
 }
 
 fn power(appliance: Appliance) -> Text {

@@ -87,7 +87,9 @@ view Inverter() {
     <dl class="figures highest">
       <div>
         <dt>"Highest load in a cut"</dt>
-        <dd>if @highest is some(load) { {words.watts(load)} } else { "–" }</dd>
+        <dd>
+          if @highest is some(load) { {words.watts(load)} } else { "–" }
+        </dd>
       </div>
     </dl>
   </div>
@@ -102,7 +104,10 @@ view Equipment() {
   <div class="fields">
     <label>
       "Battery type"
-      <select value={settings.setup.chemistry} on.change={settings.change(it => it.chemistry = value)}>
+      <select
+        value={settings.setup.chemistry}
+        on.change={settings.change(it => it.chemistry = value)}
+      >
         for chemistry in Chemistry.all {
           <option value={chemistry.name}>{chemistry.label}</option>
         }

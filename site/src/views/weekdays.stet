@@ -34,6 +34,7 @@ pub view Weekdays(pattern: Pattern) {
 
 view Length(minutes: Int) {
   rest = minutes % hour
+
   if minutes < hour or rest == 0 {
     {words.length(minutes)}
   } else {
