@@ -10,4 +10,5 @@
 
 @media (min-width: 56rem) {
   .assumptions { order: -1; }
+  .assumptions:not(:last-child) { grid-row: span 2; }
 }

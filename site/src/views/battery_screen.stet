@@ -7,6 +7,7 @@ import ../rules/words
 import ../settings
 import ../shown
 import ./assumptions { Assumptions }
+import ./load_chart { LoadChart }
 import ./replay_week { ReplayWeek }
 import ./report { Report }
 
@@ -46,6 +47,7 @@ pub view BatteryScreen() {
         </div>
       </section>
       <Assumptions/>
+      if settings.setup.uses_appliances { <LoadChart setup={settings.setup}/> }
     </div>
     <section class="card stack outcome">
       <h2>"With a {words.kilowatt_hours(@chosen.size)} battery"</h2>
