@@ -1,6 +1,7 @@
 import test_tabs { css }
+import ./rules/helpers { house, listing }
 import ./rules/supply { State }
-import ./views/pages { open_with, weekend }
+import ./views/pages { open_with, use_setup, weekend }
 
 with test_tabs
 
@@ -16,6 +17,14 @@ test "every screen fits a small phone" {
 test "nothing that's clicked or typed at random makes the page panic" {
   set_time_limit(3m)
   open_with(weekend).run_random_steps(150)
+}
+
+test "nor does anything that's done at random to a list of appliances" {
+  set_time_limit(3m)
+  tab = open_with(weekend)
+  use_setup(tab, listing(house))
+  tab.click("Battery")
+  tab.run_random_steps(80)
 }
 
 test "each tooltip is reached by Tab, or is about a stretch that Entries lists" {
