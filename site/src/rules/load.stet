@@ -1,7 +1,7 @@
 // What the house takes at each time, in watts, before the inverter's losses.
 import ./clock { hour_of_week, hours_in_week }
 import ./setup { Setup }
-import ./timeline { Stretch, Timeline }
+import ./timeline { Stretch, Timeline, minutes_of, stretch_is_in_place }
 
 pub spec fn load_in_hour(setup: Setup, hour_of_week: Int) -> Int {
   if setup.uses_appliances {
@@ -45,24 +45,44 @@ spec fn is_in_a_cut(history: Timeline, minute: Int) -> Bool {
   history.minutes().get(minute - history.from) is some(:generator | :no_power)
 }
 
+// Whether this is the highest load in the cuts before `to`, or none because there were none.
+spec fn is_highest(highest: Size?, history: Timeline, to: Int, setup: Setup) -> Bool {
+  is_never_passed = every minute in history.from..to {
+    not is_in_a_cut(history, minute) or (highest is some(most) and load_at(setup, minute) <= most)
+  }
+
+  is_reached = highest is none or any minute in history.from..to {
+    is_in_a_cut(history, minute) and highest is some(most) and load_at(setup, minute) == most
+  }
+
+  is_never_passed and is_reached
+}
+
 // Returns none if there were no cuts.
 pub fn highest_load_in_a_cut(history: Timeline, setup: Setup) -> Size? {
-  claim every minute in history.from..history.to {
-    not is_in_a_cut(history, minute) or (result is some(most) and load_at(setup, minute) <= most)
-  }
-
-  claim if result is some(most) {
-    any minute in history.from..history.to {
-      is_in_a_cut(history, minute) and load_at(setup, minute) == most
-    }
-  }
+  claim is_highest(result, history, history.to, setup)
 
   loads = week_of_loads(setup)
+  split = split_by_load(history, setup)
   var highest: Size? = none
-  for stretch in split_by_load(history, setup).stretches {
-    if stretch.state.is_cut() {
-      highest = max(highest else 0, loads[hour_of_week(stretch.from)])
+  for index, stretch in split.stretches {
+    invariant is_highest(
+      highest,
+      history,
+      history.from + minutes_of(split.stretches[..index]).size,
+      setup,
+    )
+
+    proof stretch_is_in_place(split, index)
+    prove every minute in stretch.from..stretch.to {
+      is_in_a_cut(history, minute) == stretch.state.is_cut()
     }
+
+    if not stretch.state.is_cut() { continue }
+    load = loads[hour_of_week(stretch.from)]
+    prove has_load(stretch, load, setup)
+    prove is_in_a_cut(history, stretch.from) and load_at(setup, stretch.from) == load
+    highest = max(highest else 0, load)
   }
 
   highest

@@ -86,6 +86,8 @@ spec fn minutes_left(steps: [Step], reason: Reason, setup: Setup) -> Int {
 }
 
 spec fn minutes_accounted_for(steps: [Step], setup: Setup) -> Int {
+  opaque
+
   minutes_carried(steps, :generator)
     + minutes_left(steps, :grid_on, setup)
     + minutes_left(steps, :nothing_on, setup)
@@ -189,6 +191,13 @@ pub fn replay_with(size: WattHours, setup: Setup, history: Timeline) -> Replay {
   claim minutes_accounted_for(result.steps, setup)
     == history.minutes().count(it => it is :generator | :both)
 
+  // No minute is saved or lit while nothing was on, or more than the inverter could supply.
+  claim every step in result.steps {
+    every minute in step.stretch.from..step.stretch.from + step.carried {
+      0 < load_at(setup, minute) <= (setup.inverter else load_at(setup, minute))
+    }
+  }
+
   // Nobody is told to buy a larger battery for time in which it wasn't flat.
   claim every step in result.steps {
     minutes_left([step], :flat, setup) == 0
@@ -209,7 +218,10 @@ pub fn replay_with(size: WattHours, setup: Setup, history: Timeline) -> Replay {
     charge = steps.last()?.after else 0
     has_given_way = steps.last()?.has_given_way else false
     load = loads[hour_of_week(stretch.from)]
-    steps.push(step_through(stretch, load, charge, capacity, setup, has_given_way))
+    step = step_through(stretch, load, charge, capacity, setup, has_given_way)
+    proof accounts_for_a_step(steps, step, capacity, setup)
+    proof counts_a_stretch(split.stretches, index)
+    steps.push(step)
   }
 
   Replay { size, capacity, steps }

@@ -50,6 +50,7 @@ pub fn Setup.sizes(self) -> List<WattHours> {
 pub fn Setup.put(edit self, id: Str, appliance: Appliance) -> Bool {
   claim result == ((old @appliances).has(id) or old @appliances.size < 30)
   claim if result { @appliances.get(id) == appliance } else { identical(self, old self) }
+  claim identical(self, Setup { ..old self, appliances: @appliances })
   claim every other: Text {
     other == id or @appliances.get(other) == (old @appliances).get(other)
   }

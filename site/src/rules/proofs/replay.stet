@@ -54,3 +54,24 @@ proof fn step_stays_ahead(
   require does_its_part(large, large_capacity, setup, is_large_flat)
   claim small.carried <= large.carried and small.after <= large.after
 }
+
+// Each of a step's generator minutes is saved, or is left for just one reason.
+proof fn accounts_for_a_step(steps: [Step], step: Step, capacity: Int, setup: Setup) {
+  require is_lawful(step, capacity, setup)
+  claim minutes_accounted_for(steps + [step], setup)
+    == minutes_accounted_for(steps, setup)
+      + if step.stretch.state is :generator | :both {
+        step.stretch.to - step.stretch.from
+      } else {
+        0
+      }
+}
+
+proof fn counts_a_stretch(stretches: [Stretch], index: Size) {
+  require index < stretches.size
+
+  spec stretch = stretches[index]
+  claim minutes_of(stretches[..index + 1]).count(it => it is :generator | :both)
+    == minutes_of(stretches[..index]).count(it => it is :generator | :both)
+      + if stretch.state is :generator | :both { stretch.to - stretch.from } else { 0 }
+}
