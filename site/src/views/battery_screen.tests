@@ -152,3 +152,14 @@ test "with no cut in the period, the highest load is a dash" {
   tab.click("7 days")
   expect tab.texts(css(".highest dd")) == ["–"]
 }
+
+test "settings from before there were appliances give the figures that they gave" {
+  tab = open_weekend()
+  tab.store(
+    :local,
+    "setup",
+    `{"load":900,"charger":50,"chemistry":"lead_acid","fuel_cost_an_hour":1000,"charges_from_generator":false,"runs_in_every_cut":false}`,
+  )
+  expect savings(tab)[0] == "48 min" and tab.value("Inverter (W)") == ""
+  expect tab.attribute("One steady load", "aria-pressed") == "true"
+}
