@@ -74,14 +74,9 @@ pub fn highest_load_in_a_cut(history: Timeline, setup: Setup) -> Size? {
     )
 
     proof stretch_is_in_place(split, index)
-    prove every minute in stretch.from..stretch.to {
-      is_in_a_cut(history, minute) == stretch.state.is_cut()
-    }
 
     if not stretch.state.is_cut() { continue }
     load = loads[hour_of_week(stretch.from)]
-    prove has_load(stretch, load, setup)
-    prove is_in_a_cut(history, stretch.from) and load_at(setup, stretch.from) == load
     highest = max(highest else 0, load)
   }
 

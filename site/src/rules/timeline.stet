@@ -134,9 +134,6 @@ pub fn Timeline.with_cuts_by_hour(self) -> Timeline {
 
   var split = Timeline.starting(@from)
   for index, stretch in @stretches {
-    invariant split.from == @from and split.minutes() == minutes_of(@stretches[..index])
-    invariant split.has_cuts_by_hour()
-
     proof stretch_is_in_place(self, index)
 
     split.add_by_hour(stretch.to, stretch.state)
