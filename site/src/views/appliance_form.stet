@@ -1,5 +1,4 @@
 // The dialog for adding an appliance, and for changing or removing one.
-import page
 import widgets/dialog
 import ../rules/appliance { Appliance, ApplianceWatts, Days, HowMany, Name }
 import ../rules/pattern { HourOfDay }
@@ -7,24 +6,14 @@ import ../rules/setup { most_appliances }
 import ../rules/words
 import ../settings
 
-// The appliance is none for one that's being added.
-data Opening { id: Text, appliance: Appliance? }
-
-var opened: Opening? = none
-
-pub fn open(id: Str, appliance: Appliance) { @opened = Opening { id, appliance } }
-
-pub fn open_blank() { @opened = Opening { id: page.uuid(), appliance: none } }
-
-pub view ApplianceForm() {
-  if @opened is some(opened) {
-    <dialog.AlertDialog aria-labelledby="appliance-title" on.close={@opened = none}>
-      <Form id={opened.id} original={opened.appliance}/>
-    </dialog.AlertDialog>
-  }
+// The original is none for an appliance that's being added.
+pub view ApplianceForm(id: Text, original: Appliance?, on.close) {
+  <dialog.AlertDialog aria-labelledby="appliance-title" on.close={on.close()}>
+    <Form id={id} original={original} on.close={on.close()}/>
+  </dialog.AlertDialog>
 }
 
-view Form(id: Text, original: Appliance?) {
+view Form(id: Text, original: Appliance?, on.close) {
   var has_no_room = false
 
   // The form has no tick, so the list's own stays. Another tab may have filled the list meanwhile.
@@ -42,13 +31,13 @@ view Form(id: Text, original: Appliance?) {
       _ = it.put(own_id, Appliance { name, watts, count, from, until, days, is_ticked })
     })
 
-    if settings.setup.appliances.has(id) { @opened = none } else { @has_no_room = true }
+    if settings.setup.appliances.has(id) { on.close() } else { @has_no_room = true }
   }
 
   fn remove() {
     own_id = id
     settings.change(it => it.appliances.retain((other, _) => other != own_id))
-    @opened = none
+    on.close()
   }
 
   <form on.submit={save(form)}>
@@ -90,7 +79,7 @@ view Form(id: Text, original: Appliance?) {
       if original is not none {
         <button type="button" class="ghost remove" on.click={remove()}>"Remove"</button>
       }
-      <button type="button" on.click={@opened = none}>"Cancel"</button>
+      <button type="button" on.click={on.close()}>"Cancel"</button>
       <button class="primary">"Save"</button>
     </footer>
   </form>

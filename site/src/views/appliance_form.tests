@@ -1,5 +1,6 @@
 import test_tabs { BrowserTab, css, open_tab, role }
 import ../rules/helpers { house, listing }
+import ../rules/setup { Setup }
 import ./pages { open_with, use_setup, warns_of_unsaved_changes, weekend }
 
 with test_tabs
@@ -94,4 +95,13 @@ test "an appliance that can't be stored is warned of" {
   begin_a_kettle(tab)
   tab.click("Save")
   expect rows(tab).size == 1 and warns_of_unsaved_changes(tab) and not tab.is_visible("Save")
+}
+
+test "a form that went with its list doesn't come back with it" {
+  tab = open_list(house)
+  tab.click("Change Fan")
+  expect tab.is_visible("Change this appliance")
+  use_setup(tab, Setup { ..listing(house), uses_appliances: false })
+  tab.click("Appliances")
+  expect not tab.is_visible("Change this appliance")
 }

@@ -32,6 +32,9 @@ fn tick(id: Str, is_ticked: Bool) {
 
 // The buttons are above the list, so that they don't move from under a finger as it grows.
 pub view Appliances() {
+  // The id of the appliance whose form is open, and what it was then.
+  var opened: (Text, Appliance?)? = none
+
   <div class="common" role="group" aria-label="Common appliances">
     for appliance in common key appliance.name {
       <button
@@ -46,7 +49,7 @@ pub view Appliances() {
     <button
       class="small other"
       disabled={settings.setup.is_full()}
-      on.click={appliance_form.open_blank()}
+      on.click={@opened = (page.uuid(), none)}
     >
       "Add another kind"
     </button>
@@ -77,14 +80,16 @@ pub view Appliances() {
         <button
           class="ghost icon"
           aria-label="Change {appliance.name}"
-          on.click={appliance_form.open(id, appliance)}
+          on.click={@opened = (id, some(appliance))}
         >
           <Icon name={icons.pencil}/>
         </button>
       </li>
     }
   </ul>
-  <ApplianceForm/>
+  if @opened is some((id, original)) {
+    <ApplianceForm id={id} original={original} on.close={@opened = none}/>
+  }
 }
 
 fn power(appliance: Appliance) -> Text {
