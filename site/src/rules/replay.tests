@@ -151,9 +151,10 @@ fn expect_slow_answers(
   drawn =
     pieces(replay, history).flat_map(it => List.filled(it.to - it.from, (it.state, it.is_carried)))
   expect drawn == slow.map(it => (it.state, it.fate == :carried))
+  line = charge_line(replay, setup, history)
   for step in replay.steps {
     expect step.after == slow[step.stretch.to - history.from - 1].charge
-    expect charge_line(replay, setup, history).has((Int(step.stretch.to), step.after))
+    expect line.has((Int(step.stretch.to), step.after))
   }
 }
 

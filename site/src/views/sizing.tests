@@ -174,3 +174,15 @@ test "on the example, 3.5 kWh saves the house 62 hours, to the nearest, and 5 kW
   tab.click("Battery")
   expect savings(tab)[2] == "61 h 40 min" and best_fits(tab) == ["5 kWh"]
 }
+
+test "over a year, 30 lamps of 15 W give what a steady 450 W gives" {
+  set_time_limit(2m)
+  a_day: List<(State, Int)> = [(:grid, 431), (:no_power, 203), (:generator, 777), (:both, 29)]
+  year = List.filled(365, a_day).flat_map(it => it)
+  tab = open_link(Setup {}, parts: year, from: monday_noon - 365 * day)
+  steady = (savings(tab), outcome(tab, 5000), lit(tab, 5000))
+  expect steady.1[0] == "2,050 h 5 min"  // Each day, it lasts 540 minutes, and 203 are dark.
+  use_setup(tab, listing(List.filled(30, Appliance { name: "Lamp", watts: 15 })))
+  expect tab.count(css(".appliances li")) == 30
+  expect (savings(tab), outcome(tab, 5000), lit(tab, 5000)) == steady
+}
