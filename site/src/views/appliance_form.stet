@@ -1,34 +1,33 @@
 // The dialog for adding an appliance, and for changing or removing one.
+import calls { Edit }
+import editing { Draft }
+import form_state
 import widgets/dialog
-import ../rules/appliance { Appliance, ApplianceWatts, Days, HowMany, Name }
-import ../rules/pattern { HourOfDay }
+import ../rules/appliance { Appliance, Days }
 import ../rules/setup { most_appliances }
 import ../rules/words
 import ../settings
 
-// The original is none for an appliance that's being added.
-pub view ApplianceForm(id: Text, original: Appliance?, on.close) {
+// An id that isn't on the list is for an appliance that's being added.
+pub view ApplianceForm(id: Text, on.close) {
   <dialog.AlertDialog aria-labelledby="appliance-title" on.close={on.close()}>
-    <Form id={id} original={original} on.close={on.close()}/>
+    <Form id={id} original={settings.setup.appliances.get(id)} on.close={on.close()}/>
   </dialog.AlertDialog>
 }
 
 view Form(id: Text, original: Appliance?, on.close) {
+  // A draft follows its original, so saving doesn't undo what another tab has changed.
+  var draft = Draft.of(original.map(it => Appliance { ..it, is_ticked: true }))
   var has_no_room = false
 
+  fn save_change(change: Edit<Appliance>) { save(form_state.typed(change)) }
+
   // The form has no tick, so the list's own stays. Another tab may have filled the list meanwhile.
-  fn save(
-    name: Name,
-    watts: ApplianceWatts,
-    count: HowMany,
-    from: HourOfDay,
-    until: HourOfDay,
-    days: Days,
-  ) {
+  fn save(typed: Appliance) {
     own_id = id
     settings.change(it => {
       is_ticked = it.appliances.get(own_id)?.is_ticked else true
-      _ = it.put(own_id, Appliance { name, watts, count, from, until, days, is_ticked })
+      _ = it.put(own_id, Appliance { ..typed, is_ticked })
     })
 
     if settings.setup.appliances.has(id) { on.close() } else { @has_no_room = true }
@@ -40,30 +39,26 @@ view Form(id: Text, original: Appliance?, on.close) {
     on.close()
   }
 
-  <form on.submit={save(form)}>
+  <form
+    edits={edit @draft}
+    key={id}
+    on.submit={if original is none { save(form) } else { save_change(form) }}
+  >
     <h2 id="appliance-title">
       if original is none { "Add an appliance" } else { "Change this appliance" }
     </h2>
-    <label>"Name" <input name="name" autocomplete="off" value={original?.name}/></label>
+    <label>"Name" <input autocomplete="off" value={edit @draft.name}/></label>
     <div class="pair">
-      <div>
-        <label>
-          "Watts each" <input name="watts" inputmode="numeric" value={original?.watts}/>
-        </label>
-      </div>
-      <div>
-        <label>
-          "How many" <input name="count" inputmode="numeric" value={original?.count else 1}/>
-        </label>
-      </div>
+      <div><label>"Watts each" <input inputmode="numeric" value={edit @draft.watts}/></label></div>
+      <div><label>"How many" <input inputmode="numeric" value={edit @draft.count}/></label></div>
     </div>
     <div class="pair">
-      <label>"On from" <select name="from" value={original?.from else 0}><Hours/></select></label>
-      <label>"Until" <select name="until" value={original?.until else 0}><Hours/></select></label>
+      <label>"On from" <select value={edit @draft.from}><Hours/></select></label>
+      <label>"Until" <select value={edit @draft.until}><Hours/></select></label>
     </div>
     <label>
       "Days"
-      <select name="days" value={(original?.days else :every_day).name}>
+      <select value={edit @draft.days}>
         for days in Days.all { <option value={days.name}>{days.label}</option> }
       </select>
     </label>

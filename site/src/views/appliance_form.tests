@@ -105,3 +105,14 @@ test "a form that went with its list doesn't come back with it" {
   tab.click("Appliances")
   expect not tab.is_visible("Change this appliance")
 }
+
+test "a form doesn't undo another tab's change to the same appliance" {
+  tab = open_list(house)
+  tab.click("Change Fridge")
+  tab.type("How many", "2")
+  use_setup(tab, listing([Appliance { ..house[0], watts: 200 }]))
+  tab.click("Save")
+  expect tab.has_text(role(:alert), "changed") and tab.value("Watts each") == "200"
+  tab.click("Save")
+  expect rows(tab) == ["Fridge 2 × 200 W Every day, 24 hours"]
+}

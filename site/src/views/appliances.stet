@@ -32,8 +32,8 @@ fn tick(id: Str, is_ticked: Bool) {
 
 // The buttons are above the list, so that they don't move from under a finger as it grows.
 pub view Appliances() {
-  // The id of the appliance whose form is open, and what it was then.
-  var opened: (Text, Appliance?)? = none
+  // The id of the appliance whose form is open.
+  var opened: Text? = none
 
   <div class="common" role="group" aria-label="Common appliances">
     for appliance in common key appliance.name {
@@ -49,7 +49,7 @@ pub view Appliances() {
     <button
       class="small other"
       disabled={settings.setup.is_full()}
-      on.click={@opened = (page.uuid(), none)}
+      on.click={@opened = page.uuid()}
     >
       "Add another kind"
     </button>
@@ -80,15 +80,15 @@ pub view Appliances() {
         <button
           class="ghost icon"
           aria-label="Change {appliance.name}"
-          on.click={@opened = (id, some(appliance))}
+          on.click={@opened = id}
         >
           <Icon name={icons.pencil}/>
         </button>
       </li>
     }
   </ul>
-  if @opened is some((id, original)) {
-    <ApplianceForm id={id} original={original} on.close={@opened = none}/>
+  if @opened is some(id) {
+    <ApplianceForm id={id} on.close={@opened = none}/>
   }
 }
 
