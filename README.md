@@ -23,14 +23,17 @@ To work on it, with Node 22.15 or later and Chromium:
     stet release                                               # writes the site to site/dist
 
 In site/src, rules/ has the rules, with no vars or views, and rules/proofs/ their longer lemmas.
-store.stet, shown.stet and wall_clock.stet have the shared state, and views/ draws it.
+store.stet, settings.stet, shown.stet and wall_clock.stet have the shared state, and views/ draws it.
 
 ## Appliances and the inverter
 
 - **The list** has up to 30 appliances. Each has a name, 1 to 10,000 W, a number from 1 to 50, whole
   hours, days and a tick. The same hour twice means 24 hours, and hours past midnight belong to the day
   when they began. A minute's load is the total of the ticked ones that are on. A bad value is refused
-  with a reason, and changes nothing.
+  with a reason, and changes nothing. A name can't be blank, but two may be the same.
+- **A common appliance** is added with one press, as a new line, with watts and hours that are guesses.
+  The pencil changes or removes a line. *Undo* is only for the diary, so it doesn't bring one back. If
+  another tab changes an appliance while its form is open, *Save* stops once to show that.
 - **The inverter** is 1 to 100,000 W, or blank for no limit, and applies to a steady load too. It's
   compared with the load before losses are added.
 - **When the load is over the inverter's size, or nothing is on,** the battery carries nothing and keeps
@@ -39,6 +42,9 @@ store.stet, shown.stet and wall_clock.stet have the shared state, and views/ dra
 - **It goes flat** when it can't pay for a whole minute that it should carry, and loses the remainder.
 - **Each minute of generator time that's left** goes to the first reason that fits: the grid was on,
   nothing on the list was on, too much for the inverter, or the battery was flat.
+- **The highest load in a cut** covers all the period's cuts, whether or not the battery would be used
+  in them. It's 0 W if nothing was on in any, and a dash if there were none. It's a running load, so it
+  leaves out the surge as a motor starts.
 - **The list, the steady load and the inverter** are kept on the device, and apply to any diary that it
   shows. They aren't in a link. Older settings open as one steady load with no limit.
 
@@ -171,12 +177,27 @@ every stretch of every replay, that:
 - the charge starts at nothing, carries over exactly, and stays between empty and that capacity;
 - it rises only on the grid, or on the generator if that was chosen, and then at just the charger's
   rate until it's full. It doesn't move in unknown time;
-- the battery carries the house only in a cut, and gives up just the load and its losses to do so. The
-  part of a minute in which it goes flat is spent, and isn't counted as saved;
-- it does carry it until it's flat, in the generator's place and, if that was chosen, in the dark. Once
-  it's flat, the generator runs for as long as it really did;
 - the saving is the generator minutes that it carried, which are never more than there were;
 - a larger battery never saves less, unless the generator charges it.
+
+**A minute counts as saved or lit only if something was on, its whole load was within the inverter's
+size, and the battery paid for all of it.** It's proved that:
+- the replay has the history's own minutes, and in a cut each has its own load. That's the steady load,
+  or the total of the ticked appliances that are on then, by their hours and days;
+- the battery carries the house only in a cut, with a load that's above nothing and within the inverter's
+  size, and gives up just the load and its losses to do so. At other times it loses no charge;
+- when it can't pay for a whole minute it loses the remainder, and that minute isn't counted;
+- it does carry every such load until it's flat, in the generator's place and, if that was chosen, in
+  the dark. Once it's flat, the generator runs for as long as it really did.
+
+**The time saved and the four reasons add up to exactly the generator's time.** That's proved, and so
+is that:
+- each minute that's left goes to the first reason that fits, and to *Battery was flat* only once the
+  battery has gone flat in that run of the generator;
+- the highest load in a cut is the load of some minute in a cut, and no such minute has more. There's
+  none only if there were no cuts;
+- the chart is given each hour's load by the same rule as the replay;
+- adding or changing an appliance touches no other setting, and is refused just when it would be the 31st.
 
 It's also proved that the best fit is the smallest size that saves at least 90% of what the best one
 does, and that *Start a new diary*, *Make it my diary* and *Erase those entries* act only after a yes.
@@ -190,18 +211,23 @@ passes in, or what it draws from the answer. They take the phone's clock as righ
 A link has no checksum, so one that's been altered into another valid link can't be noticed.
 
 **Only tested:** how a run of taps, entries, changes, erasures and answers adds up (against a slow,
-plain model); the period, averages and money; how and when the form opens, and a part of the day's exact hours;
-that a link that's cut short is refused; Undo and Redo, a second tab, the browser's storage and address;
-what the page says when storing fails; where the notice of time still to come shows, and its words;
-taps, forms and links just after the phone wakes, with a fake clock that moves while the timers don't;
-and all that the page draws, which tests read back and compare with figures worked out by hand. Opening
-offline and a year-long diary were tried by hand, in Chromium. Nothing has been tried on a real phone,
-including waking from sleep and sending by WhatsApp.
+plain model); the charge graph and its strips (against a replay that goes minute by minute); removing
+and ticking appliances, refusing bad values, and opening older settings; the period, averages and money;
+how and when the form opens, and a part of the day's exact hours; that a link that's cut short is
+refused; Undo and Redo, a second tab, the browser's storage and address; what the page says when storing
+fails; where the notice of time still to come shows, and its words; taps, forms and links just after the
+phone wakes, with a fake clock that moves while the timers don't; and all that the page draws, which
+tests read back and compare with figures worked out by hand. Opening offline and a year-long diary were
+tried by hand, in Chromium. With a year of 7,300 entries and 30 appliances, a change took about 0.1 s
+there, and 0.3 s at a quarter of the speed. Nothing has been tried on a real phone, including waking
+from sleep and sending by WhatsApp.
 
 ## Stet's parts
 
-The page uses the starter's look, data_table, undo, icons, dialog, toasts, tabs, menus and tooltips.
-The strips, the grid of hours and the battery bars are charts, for which there's no part here. It
-leaves out zoomable, since a day fits the screen and the table reaches its shortest entries;
-range_slider, since an entry may span days; uploads, since a diary travels as a link; and shortcuts,
-since it's mostly used on a phone, and a stray key would record a cut.
+The page uses the starter's look, data_table, undo, icons, dialog, toasts, tabs, menus and tooltips. The
+strips, the grid of hours, the week's load and the battery bars are charts, for which there's no part
+here. The appliances are the look's list and not a data_table, since they're a checklist with nothing to
+sort, and 30 cards would be too tall for a phone. The page leaves out zoomable, since a day fits the
+screen and the table reaches its shortest entries; range_slider, since an entry may span days; uploads,
+since a diary travels as a link; and shortcuts, since it's mostly used on a phone, and a stray key would
+record a cut.
