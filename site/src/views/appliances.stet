@@ -77,11 +77,7 @@ pub view Appliances() {
             <b>{appliance.name}</b>" {power(appliance)} "<small>{times(appliance)}</small>
           </span>
         </label>
-        <button
-          class="ghost icon"
-          aria-label="Change {appliance.name}"
-          on.click={@opened = id}
-        >
+        <button class="ghost icon" aria-label="Change {appliance.name}" on.click={@opened = id}>
           <Icon name={icons.pencil}/>
         </button>
       </li>
