@@ -23,7 +23,7 @@ test "the period limits the pattern and the replay, but not the diary" {
 test "the generator's time with the grid on is counted in the period alone" {
   tab = open_with([(:both, 30), (:grid, 168 * 60), (:both, 20)])
   tab.click("Battery")
-  expect tab.is_visible("50 min of it with the grid on")
+  expect tab.texts(css(".reasons li"))[0] == "Grid was on 50 min"
   tab.click("7 days")
-  expect tab.is_visible("20 min of it with the grid on")
+  expect tab.texts(css(".reasons li"))[0] == "Grid was on 20 min"
 }
