@@ -196,7 +196,7 @@ is that:
   battery has gone flat in that run of the generator;
 - the highest load in a cut is the load of some minute in a cut, and no such minute has more. There's
   none only if there were no cuts;
-- the chart is given each hour's load by the same rule as the replay;
+- the load that's worked out for each hour of the week follows that same rule. Drawing it is only tested;
 - adding or changing an appliance touches no other setting, and is refused just when it would be the 31st.
 
 It's also proved that the best fit is the smallest size that saves at least 90% of what the best one
