@@ -25,6 +25,21 @@ To work on it, with Node 22.15 or later and Chromium:
 In site/src, rules/ has the rules, with no vars or views, and rules/proofs/ their longer lemmas.
 store.stet, settings.stet, shown.stet and wall_clock.stet have the shared state, and views/ draws it.
 
+## Cuts and flickers
+
+- **Cuts that are 10 minutes or less apart count as one** on Pattern, and the break between them is a
+  *flicker*. The joined cut runs from the start of the first to the end of the last. Any number can join
+  in a row, since the 10 minutes apply to each break by itself. There's no setting for them.
+- ***Power cuts*, the time "in all" and *Longest cut*** use the joined cuts, so their times include the
+  flickers. If the period has any, a line says so, such as "Includes 2 flickers, 16 min".
+- **A flicker needs a cut on each side,** within the period that's shown. The generator may be running
+  during it.
+- **A break with any unknown time in it is never a flicker,** however short it is, and the cuts stay
+  apart. Joining them would report unknown time as a power cut, which the brief forbids.
+- **Everywhere else, a flicker is time with the grid on:** in the diary, its links, the four totals, the
+  daily figures, the charts and all of Battery. So a battery charges in it, and wherever the Battery
+  screen or its rules below say "in a cut", they mean just the minutes with the grid off.
+
 ## Appliances and the inverter
 
 - **The list** has up to 30 appliances. Each has a name, 1 to 10,000 W, a number from 1 to 50, whole
@@ -78,10 +93,11 @@ store.stet, settings.stet, shown.stet and wall_clock.stet have the shared state,
 - **An entry that ends in the very minute of the tap** says what came before it, so the tap carries on.
 - **Erasing the running entry,** or saving it with *It's still like this* unticked, stops the recording.
 - **The generator running while the grid is on** counts as generator time, since it burns fuel. It's
-  no part of a cut, it's included in "Grid on, per day", and no battery is credited with saving it.
-- **A power cut** is time when the grid is known to have been off, with or without the generator.
-  Unknown time in the middle makes it two cuts. When recording starts, *Generator on* implies that
-  the grid is off, and *Light on* or *Light off* implies that the generator is off.
+  no part of a cut unless it's in a flicker, it's included in "Grid on, per day", and no battery is
+  credited with saving it.
+- **A power cut** is time when the grid is known to have been off, with or without the generator, along
+  with its flickers. Unknown time in the middle makes it two cuts. When recording starts, *Generator on*
+  implies that the grid is off, and *Light on* or *Light off* implies that the generator is off.
 - **"Power was available"** means the grid, unless you tick the box for charging from the generator.
   With that ticked, a larger battery can save less, since a generator that's kept off charges nothing.
 - **A battery** starts empty, and neither charges nor drains in unknown time. It carries the load
