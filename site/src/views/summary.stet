@@ -66,11 +66,16 @@ view DailyFigures(counted: Totals, overlap: Int) {
 
 view CutFigures(history: Timeline) {
   live found = cuts_in(history)
+  live flickers = @found.sum(it => it.flickers)
+  live flicker_minutes = @found.sum(it => it.flicker_minutes)
 
   <div>
     <dt>"Power cuts"</dt>
     <dd>{@found.size.with_commas()}</dd>
     <dd>"{words.length(@found.sum(it => it.length()))} in all"</dd>
+    if @flickers > 0 {
+      <dd>"Includes {@flickers.with_noun("flicker")}, {words.length(@flicker_minutes)}"</dd>
+    }
   </div>
   if @found.max_by(it => it.length()) is some(longest) {
     <div>
