@@ -142,8 +142,7 @@ The page can't know a wrong date, so both of its safeguards have limits:
   weekday or an hour are the sums of those boxes.
 
 **Unknown time is never reported as a power cut.** It's proved that:
-- every minute in a cut is known to have had no grid, the cuts' lengths add up to the number of such
-  minutes, and no two cuts overlap or touch;
+- no cut has an unknown minute in it, even in a flicker;
 - each button sets its own switch, and leaves the other as it was, or off if that was unknown;
 - once the latest tap is over 12 hours old it covers no time, beyond what a correction kept, and a new
   tap never changes the past;
@@ -159,6 +158,19 @@ The page can't know a wrong date, so both of its safeguards have limits:
   tap or its latest correction, and changes no other minute. It fills nothing if the diary shows an entry
   from over 12 hours after that, or if the tap is over 72 hours old;
 - a tap is in question just when it's over 12 hours old and at most 72, or is dated over 12 hours ahead.
+
+**Every minute in which the grid is known to have been off is in exactly one cut.** That's proved, and so
+is that:
+- a cut begins and ends with the grid off, and the grid is never on in it for over 10 minutes in a row;
+- no two cuts overlap or touch, and between any two there's over 10 minutes or some unknown time;
+- a cut's flickers are the times that the grid came back in it, and their time is its minutes with the
+  grid on. Without those, the cuts add up to just the minutes that were off.
+
+Adding up the flickers for their line, and picking the longest cut, are only tested.
+
+**Joining cuts never changes the four totals, or what any battery saves.** That has no claim of its own.
+Both are proved from the history's own minutes, which finding the cuts only reads. That the page still
+passes them that history is only tested.
 
 **A correction touches only its own minutes.** It's proved that:
 - the form gives the times and the state that were typed, and accepts any stretch of the past year;

@@ -3,6 +3,8 @@
 import ./clock { Minute }
 import ./timeline { Timeline, minutes_of, stretch_is_in_place }
 
+part proofs/cuts
+
 const longest_flicker = 10
 
 pub data Cut { from: Minute, to: Minute, flickers: Int = 0, flicker_minutes: Int = 0 }
@@ -27,7 +29,13 @@ pub fn cuts_in(timeline: Timeline) -> List<Cut> {
   claim every i in 1..result.size { are_apart(timeline, result[i - 1], result[i]) }
 
   var cuts = List<Cut>(), known_since = timeline.from
-  for stretch in timeline.stretches {
+  for index, stretch in timeline.stretches {
+    invariant has_reached(timeline, cuts, known_since, start_of(timeline, index))
+    invariant cuts.sum(it => it.length() - it.flicker_minutes)
+      == minutes_of(timeline.stretches[..index]).count(it => it is :generator | :no_power)
+
+    proof stretch_is_in_place(timeline, index)
+
     if stretch.state == :unknown { known_since = stretch.to }
     if not stretch.state.is_cut() { continue }
 
@@ -42,7 +50,11 @@ pub fn cuts_in(timeline: Timeline) -> List<Cut> {
         flicker_minutes: last.flicker_minutes + (stretch.from - last.to),
       }
 
+      proof joins(timeline, last, stretch.from, cut)
+
       cuts.pop()
+    } else {
+      proof begins(timeline, cut)
     }
 
     cuts.push(cut)
