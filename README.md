@@ -48,7 +48,8 @@ store.stet, settings.stet, shown.stet and wall_clock.stet have the shared state,
   with a reason, and changes nothing. A name can't be blank, but two may be the same.
 - **A common appliance** is added with one press, as a new line, with watts and hours that are guesses.
   The pencil changes or removes a line. *Undo* is only for the diary, so it doesn't bring one back. If
-  another tab changes an appliance while its form is open, *Save* stops once to show that.
+  another tab changes an appliance while its form is open, *Save* stops to show that, and asks which
+  value to keep if you both changed the same one.
 - **The inverter** is 1 to 100,000 W, or blank for no limit, and applies to a steady load too. It's
   compared with the load before losses are added.
 - **When the load is over the inverter's size, or nothing is on,** the battery carries nothing and keeps
@@ -135,8 +136,11 @@ The page can't know a wrong date, so both of its safeguards have limits:
 
 ## The rules, and what's proved
 
+The proofs take the diary's word, and the phone's clock, as right. So a missed tap or a wrong date can
+still show a cut that never happened, or hide one that did.
+
 **Every minute is counted as exactly one of grid, generator, no power or unknown.** It's proved that:
-- a history has no gaps or overlaps, and leaves out no known minute up to now;
+- the diary gives each minute one state, and leaves out no known minute up to now;
 - each of the four totals is the number of minutes of its kind, and they add up to the whole period;
 - each minute goes into the pattern once, in its own hour of its own weekday, and the totals for a
   weekday or an hour are the sums of those boxes.
@@ -149,60 +153,65 @@ The page can't know a wrong date, so both of its safeguards have limits:
 - filling in, changing, erasing and *Tapped late by* never start a fresh 12 hours, unless *It's still
   like this* is ticked;
 - unknown time never counts as the running entry, and nothing does once the tap has lapsed. That the
-  form's box follows this is only tested;
-- what's shown when a tap's time is filled in stays, however much later it's read;
-- after something else is filled in up to the present, the old tap is gone, and records nothing for
-  the minutes between the entry's end and saving it;
+  form opens ticked on just the running entry is only tested;
+- erasing the running entry, or saving it unticked, stops the recording. This covers only an entry that
+  was tapped. One that's marked *rough* never counts as running, even if it was just saved as still
+  going, so the recording carries on after it's erased (bug 1 in REVIEWS.md);
+- once you correct some of a tap's time, what the diary shows up to then stays, even if the tap lapses;
+- filling in something else up to the present ends an earlier tap, which records nothing after that
+  entry's end. A tap that was made in the very minute when the entry ends isn't covered, and carries on;
 - filling in any of a lapsed tap's time drops the question;
-- *Yes, the whole time* gives the tap's state to the gap that runs up to now, no further back than the
-  tap or its latest correction, and changes no other minute. It fills nothing if the diary shows an entry
-  from over 12 hours after that, or if the tap is over 72 hours old;
-- a tap is in question just when it's over 12 hours old and at most 72, or is dated over 12 hours ahead.
+- *Yes, the whole time* fills the gap that runs up to now with what the tap said, and changes no other
+  minute. It goes back no further than the tap, or its latest correction;
+- a yes fills nothing if the tap is over 72 hours old, or if the diary has an entry from over 12 hours
+  after the tap or that correction;
+- the question is due just when the tap is over 12 hours old and at most 72, or is over 12 hours ahead.
 
 **Every minute in which the grid is known to have been off is in exactly one cut.** That's proved, and so
 is that:
 - a cut begins and ends with the grid off, and the grid is never on in it for over 10 minutes in a row;
 - no two cuts overlap or touch, and between any two there's over 10 minutes or some unknown time;
-- a cut's flickers are the times that the grid came back in it, and their time is its minutes with the
-  grid on. Without those, the cuts add up to just the minutes that were off.
+- a cut has one flicker for each time that the grid came back in it, and their time is exactly the
+  minutes when the grid was on;
+- without their flickers, the cuts add up to exactly the time when the grid was off.
 
-Adding up the flickers for their line, and picking the longest cut, are only tested.
+Adding up the time "in all" and the flickers for the page, and picking the longest cut, are only tested.
 
-**Joining cuts never changes the four totals, or what any battery saves.** That has no claim of its own.
-Both are proved from the history's own minutes, which finding the cuts only reads. That the page still
-passes them that history is only tested.
+**Joining cuts never changes the four totals, or what any battery saves.** It's proved that the totals and
+the savings follow from the minutes that they're given. That the page gives them the diary's own minutes,
+and not the joined cuts, is only tested.
 
 **A correction touches only its own minutes.** It's proved that:
 - the form gives the times and the state that were typed, and accepts any stretch of the past year;
 - a part of the day that starts from today begins in the last 24 hours, and ends no later than now;
-- filling in changes the minutes that it names, and none before them. It changes none after them
-  either, unless it stops the recording or is still going;
-- erasing makes an entry's minutes unknown, and no others, except that the running entry also loses
-  those that it gained while the form was open. Minutes that have been given another state meanwhile,
-  as by another tab, stay;
-- changing an entry fills its new minutes, and erases the rest of its old ones that way. It touches no
-  other past minute, except those after the point where it stops the recording or is still going;
+- filling in sets just the minutes that it names, and erasing makes just the entry's minutes unknown.
+  Changing an entry fills its new minutes, and erases the rest of its old ones;
+- none of those touches any other past minute, unless it stops the recording or is still going. Then it
+  may also change the minutes from the entry's end until now;
+- erasing spares any minute that another tab has given a different state since the form was opened;
 - *Tapped late by* gives the present state to just that many minutes before it began, and always
   leaves some of what came before. It's refused only when there's no room for that, or no tap is running.
 
-**Entries that are dated later than now go only when you say so.** It's proved that:
+**Entries that are dated later than now go only when you say so, until their time comes.** Then a tap
+that's running writes over them, without asking. It's proved that:
 - they're found whenever there are any, with their number of minutes and their end;
 - tapping, pausing, a yes, *Tapped late by*, and filling in, changing or erasing past time all leave them;
-- erasing them changes no earlier minute, and drops the tap just if it's dated later than now. The time
-  from then on gets only what a running tap records.
+- erasing them changes no earlier minute, and drops the tap only if that's dated later than now too.
+  What's erased doesn't come back by itself.
 
 **A diary keeps each minute as it was.** It's proved that:
 - a link reads back with the same name, start and end, and with each minute's state and whether it was
   filled in from memory. The claims fix the link's format too, so links that were sent stay readable;
-- a diary that's restored from its link says of each minute before it was sent what it said then,
-  whenever it's read. It has no running tap, and all later time is unknown;
+- a diary that's restored from its link has each minute as it stood when the link was made. It has no
+  running tap, and all later time is unknown. So a link doesn't back up entries that are still to come;
 - a diary's saved form reads back with the same tap, the same state for each minute, and the same
   known minutes marked as rough. Writing that form as JSON, and storing it, are only tested.
 
 **A battery charges only while power was available, and never beyond its capacity.** It's proved, for
 every stretch of every replay, that:
 - the capacity is 90% of the rated size for lithium, and 50% for lead-acid;
-- the charge starts at nothing, carries over exactly, and stays between empty and that capacity;
+- the charge starts at nothing as the period begins, carries over exactly, and stays between empty and
+  that capacity;
 - it rises only on the grid, or on the generator if that was chosen, and then at just the charger's
   rate until it's full. It doesn't move in unknown time;
 - the saving is the generator minutes that it carried, which are never more than there were;
@@ -210,8 +219,8 @@ every stretch of every replay, that:
 
 **A minute counts as saved or lit only if something was on, its whole load was within the inverter's
 size, and the battery paid for all of it.** It's proved that:
-- the replay has the history's own minutes, and in a cut each has its own load. That's the steady load,
-  or the total of the ticked appliances that are on then, by their hours and days;
+- the replay follows the diary's minutes, and uses the right load for each one in a cut. That's the steady
+  load, or the total of the ticked appliances that are on then, by their hours and days;
 - the battery carries the house only in a cut, with a load that's above nothing and within the inverter's
   size, and gives up just the load and its losses to do so. At other times it loses no charge;
 - when it can't pay for a whole minute it loses the remainder, and that minute isn't counted;
@@ -221,22 +230,25 @@ size, and the battery paid for all of it.** It's proved that:
 **The time saved and the four reasons add up to exactly the generator's time.** That's proved, and so
 is that:
 - each minute that's left goes to the first reason that fits, and to *Battery was flat* only once the
-  battery has gone flat in that run of the generator;
-- the highest load in a cut is the load of some minute in a cut, and no such minute has more. There's
-  none only if there were no cuts;
-- the load that's worked out for each hour of the week follows that same rule. Drawing it is only tested;
-- adding or changing an appliance touches no other setting, and is refused just when it would be the 31st.
+  battery has failed to pay for a minute in that run of the generator. It may never have been charged,
+  as at the start of a period, so that reason doesn't always mean that a larger one would help;
+- the highest load in a cut is the most that was on in any minute with the grid off. There's none only
+  if there were no cuts;
+- the week's load gives each hour the load that the replay uses. Drawing it is only tested;
+- adding or changing a valid appliance touches no other setting, and is refused only if it would be the
+  31st.
 
-It's also proved that the best fit is the smallest size that saves at least 90% of what the best one
-does, and that *Start a new diary*, *Make it my diary* and *Erase those entries* act only after a yes.
+It's also proved that the best fit is the smallest listed size that saves at least 90% of what the best
+one does, and that *Start a new diary*, *Make it my diary* and *Erase those entries* act only after a yes.
 *Redo* repeats one that was undone without asking again.
 
-**Where the proofs stop.** All but that last one are about the functions in rules/, one call at a time,
-and say nothing of a call that panics. They don't cover which diary, period, entry or minute the page
-passes in, or what it draws from the answer. They take the phone's clock as right.
+**Where the proofs stop.** Apart from asking before those three, they're about the functions in rules/,
+one call at a time, and say nothing of a call that panics. They don't cover which diary, period, entry or
+minute the page passes in, or what it draws from the answer.
 
 **Checked at run time:** a link or a saved diary that can't be read is refused, and the page says so.
-A link has no checksum, so one that's been altered into another valid link can't be noticed.
+A link has no checksum, so one that's been altered into another valid link can't be noticed. Saved
+settings that can't be read give way to the defaults, with no warning.
 
 **Only tested:** how a run of taps, entries, changes, erasures and answers adds up (against a slow,
 plain model); the charge graph and its strips (against a replay that goes minute by minute); removing
