@@ -276,6 +276,11 @@ pub fn Diary.enter(
     }
   }
 
+  // However the last entry got there, nothing more is recorded once it's given an end.
+  claim if replacing is some(earlier) and (old self).ends_with(earlier, now) and entry.to <= now {
+    is_still_going or records_no_more(old self, self, now)
+  }
+
   if replacing is some(earlier) { @erase(earlier, now) }
 
   // `now` is the earlier if the clock was put back while the form was open.
@@ -340,6 +345,22 @@ spec fn records_nothing_new(before: Diary, after: Diary, from: Int, to: Int) -> 
   }
 }
 
+// Whether an entry is in the state that the card shows, and takes in the tap's time up to now.
+spec fn Diary.ends_with(self, entry: Stretch, now: Minute) -> Bool {
+  entry.state != :unknown
+    and entry.state == @state_now(now)
+    and entry.to == now
+    and @last_tap is some(tap)
+    and entry.from <= tap.runs_from()
+}
+
+// Whether the time to come has only what was already written there, whenever it's read.
+spec fn records_no_more(before: Diary, after: Diary, now: Minute) -> Bool {
+  every later in now..=end_of_time {
+    every minute in now..later { after.says(minute, later) == before.says(minute, now) }
+  }
+}
+
 // Makes an entry's time unknown. If it's the one that's still running, the recording stops.
 pub fn Diary.erase(edit self, stretch: Stretch, now: Minute) {
   claim every minute in stretch.from..stretch.to {
@@ -362,6 +383,9 @@ pub fn Diary.erase(edit self, stretch: Stretch, now: Minute) {
   }
 
   claim if was_running { @last_tap is none } else { @state_now(now) == old @state_now(now) }
+
+  // However the last entry got there, if it's what the card says is on, nothing more is recorded.
+  claim if (old self).ends_with(stretch, now) { records_no_more(old self, self, now) }
 
   claim adds_nothing_rough(old @settled, @settled, stretch.from)
 

@@ -287,7 +287,7 @@ fn Model.correct(edit self, from: Int, to: Int, state: State) {
 
 // The entry was picked at the hour `opened_at`.
 fn Model.erase(edit self, entry: Stretch, opened_at: Int) {
-  was_running = entry.to == opened_at * hour and entry.state == @tapped and not entry.is_rough
+  was_running = entry.to == opened_at * hour and entry.state == @tapped
   if was_running and not @has_lapsed() {
     @write(@looked_at, @hours.size, :unknown)
     @tap(:unknown)
