@@ -79,6 +79,9 @@ store.stet, settings.stet, shown.stet and wall_clock.stet have the shared state,
 - **Filling in part of a lapsed tap's time** drops the question, even if the entry agrees with the tap.
   The rest of that time stays unknown until it's filled in too. An entry from before that time leaves
   the question standing.
+- **The running entry** is the one that matches the running tap, and reaches the present when its form
+  opens, whether it's rough or not. A minute after a rough one is saved as still going, the tap has a row
+  of its own, which is then the running one.
 - ***It's still like this* opens ticked** only on the entry that's running. On unknown time it opens
   unticked, after a lapsed tap as after a pause. If the entry stops running while the form is open,
   because the tap lapses or through another tab, that tick goes. One that you make yourself stays.
@@ -154,9 +157,10 @@ still show a cut that never happened, or hide one that did.
   like this* is ticked;
 - unknown time never counts as the running entry, and nothing does once the tap has lapsed. That the
   form opens ticked on just the running entry is only tested;
-- erasing the running entry, or saving it unticked, stops the recording. This covers only an entry that
-  was tapped. One that's marked *rough* never counts as running, even if it was just saved as still
-  going, so the recording carries on after it's erased (bug 1 in REVIEWS.md);
+- an entry that matches the tap and reached the present is the running one, rough or not, until the tap
+  lapses, or is replaced or corrected. A rough one that ended any earlier isn't;
+- erasing the running entry, or saving it unticked, stops the recording, and nothing more is recorded.
+  Entries that were already dated later than now stay;
 - once you correct some of a tap's time, what the diary shows up to then stays, even if the tap lapses;
 - filling in something else up to the present ends an earlier tap, which records nothing after that
   entry's end. A tap that was made in the very minute when the entry ends isn't covered, and carries on;

@@ -62,7 +62,9 @@ pub fn fill_in(entry: Stretch, is_still_going: Bool, replacing: Stretch?, opened
   change((it, now) => it.enter(entry, is_still_going, replacing, opened_at, now))
 }
 
-pub fn erase(entry: Stretch) { change((it, now) => it.erase(entry, now)) }
+pub fn erase(entry: Stretch, opened_at: Minute) {
+  change((it, now) => it.erase(entry, opened_at, now))
+}
 
 pub fn erase_future() { change((it, now) => it.erase_future(now)) }
 

@@ -252,7 +252,7 @@ pub fn Diary.enter(
         after == entry.state
       } else if earlier.from <= minute < earlier.to and before == earlier.state {
         after == :unknown
-      } else if minute >= earlier.to and (old self).is_running(earlier, now) {
+      } else if minute >= earlier.to and (old self).is_running(earlier, opened_at, now) {
         after == (old @settled).minutes()[minute]
       } else if minute >= entry.to and is_overtaken {
         after == :unknown or after == (old @settled).minutes()[minute]
@@ -269,7 +269,7 @@ pub fn Diary.enter(
 
   // Giving the running entry an end stops the recording, and changing another one doesn't.
   claim if replacing is some(earlier) and not is_still_going and not is_overtaken {
-    if (old self).is_running(earlier, now) {
+    if (old self).is_running(earlier, opened_at, now) {
       @last_tap is none
     } else {
       @state_now(now) == old @state_now(now)
@@ -281,11 +281,12 @@ pub fn Diary.enter(
     is_still_going or records_no_more(old self, self, now)
   }
 
-  if replacing is some(earlier) { @erase(earlier, now) }
+  if replacing is some(earlier) { @erase(earlier, opened_at, now) }
 
-  // `now` is the earlier if the clock was put back while the form was open.
-  reaches_present = entry.to >= min(opened_at, now)
-  if reaches_present and @last_tap is some(tap) and tap.at < entry.to and tap.state != entry.state {
+  if reaches_present(entry, opened_at, now)
+      and @last_tap is some(tap)
+      and tap.at < entry.to
+      and tap.state != entry.state {
     @stop_at(min(entry.to, now), now)
   }
 
@@ -362,7 +363,7 @@ spec fn records_no_more(before: Diary, after: Diary, now: Minute) -> Bool {
 }
 
 // Makes an entry's time unknown. If it's the one that's still running, the recording stops.
-pub fn Diary.erase(edit self, stretch: Stretch, now: Minute) {
+pub fn Diary.erase(edit self, stretch: Stretch, opened_at: Minute, now: Minute) {
   claim every minute in stretch.from..stretch.to {
     (old self).says(minute, now) != stretch.state or @says(minute, now) == :unknown
   }
@@ -376,7 +377,7 @@ pub fn Diary.erase(edit self, stretch: Stretch, now: Minute) {
   claim every minute in 0..stretch.from { @says(minute, now) == (old self).says(minute, now) }
 
   // The running entry has grown since its form was opened, and those minutes go with it.
-  spec was_running = (old self).is_running(stretch, now)
+  spec was_running = (old self).is_running(stretch, opened_at, now)
   claim every minute in stretch.to..end_of_time {
     @says(minute, now)
       == if was_running { (old @settled).minutes()[minute] } else { (old self).says(minute, now) }
@@ -397,7 +398,7 @@ pub fn Diary.erase(edit self, stretch: Stretch, now: Minute) {
   }
 
   shown = @read(now).between(stretch.from, stretch.to)
-  if @is_running(stretch, now) { @last_tap = none }
+  if @is_running(stretch, opened_at, now) { @last_tap = none }
   @fill_in(Stretch { from: stretch.from, to: stretch.to, state: :unknown }, now)
   @settled.write_all_but(shown, stretch.state)
 }
@@ -451,25 +452,45 @@ pub fn Diary.erase_future(edit self, now: Minute) {
   }
 }
 
-// Whether the latest tap is carrying this stretch on. If so, its form opens with "It's still like
-// this" ticked.
-pub fn Diary.is_running(self, stretch: Stretch, now: Minute) -> Bool {
+// Whether the latest tap is carrying on an entry whose form was opened at `opened_at`. If so, the
+// form has "It's still like this" ticked.
+pub fn Diary.is_running(self, stretch: Stretch, opened_at: Minute, now: Minute) -> Bool {
   // A tick that nobody made mustn't start a recording, or bring back a tap that has lapsed.
-  claim if stretch.state == :unknown or stretch.is_rough { not result }
+  claim if stretch.state == :unknown { not result }
   claim if result {
     @last_tap is some(tap) and tap.state == stretch.state and now <= tap.at + 12 * 60
   }
 
-  // Of the entries that are like the tap, it's just the one that reaches the tap's time.
-  claim if @last_tap is some(tap) and tap.at <= now <= tap.at + 12 * 60 {
-    if stretch.state == tap.state and stretch.state != :unknown and not stretch.is_rough {
-      result == (stretch.from <= tap.runs_from() <= stretch.to)
+  // An entry that's like the tap, and reached the present, runs for as long as the tap is believed,
+  // unless that has been made or corrected since.
+  claim if @ends_with(stretch, opened_at) and @state_now(now) != :unknown {
+    result or (@last_tap is some(tap) and opened_at < tap.runs_from() <= now)
+  }
+
+  // Of the entries that are like the tap, it's just the one that reaches the tap's time. A rough
+  // one has to have reached the present too.
+  claim if @last_tap is some(tap) and tap.runs_from() <= now <= tap.at + 12 * 60 {
+    if stretch.state == tap.state and stretch.state != :unknown {
+      result
+        == (stretch.from <= tap.runs_from() <= stretch.to
+          and (not stretch.is_rough or stretch.to >= opened_at or stretch.to >= now))
     }
   }
 
-  if stretch.state == :unknown or stretch.is_rough { return false }
-  if stretch.state != @state_now(now) { return false }
-  @last_tap is some(tap) and stretch.from <= tap.runs_from() <= stretch.to
+  if stretch.state == :unknown or stretch.state != @state_now(now) { return false }
+  tap_from = @last_tap?.runs_from() else return false
+  if tap_from < stretch.from { return false }
+
+  // Another tab may have tapped, or corrected the tap, since the form was opened.
+  if reaches_present(stretch, opened_at, now) { return not (stretch.to < tap_from <= now) }
+
+  // A phone that has just woken still lists the tap's own entry with the end that it had before.
+  not stretch.is_rough and tap_from <= stretch.to
+}
+
+// `now` is the earlier if the clock was put back while the form was open.
+fn reaches_present(entry: Stretch, opened_at: Minute, now: Minute) -> Bool {
+  entry.to >= min(opened_at, now)
 }
 
 // Returns the latest tap, if it's time to ask whether things have stayed the same since.

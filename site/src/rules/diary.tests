@@ -68,9 +68,9 @@ test "filling in part of the running stretch leaves it running" {
 test "erasing the running stretch stops the recording, and erasing another doesn't" {
   var diary = cut_at_noon()
   [grid, cut] = diary.history(noon + 30).stretches else panic("there should be two")
-  diary.erase(grid, noon + 30)
+  diary.erase(grid, noon + 30, noon + 30)
   expect parts_of(diary.history(noon + 40)) == [(:no_power, 40)]
-  diary.erase(cut, noon + 33)
+  diary.erase(cut, noon + 30, noon + 33)
   expect diary.is_empty()
 }
 
@@ -108,7 +108,7 @@ test "erasing the time that a tap was moved back by leaves the tap running" {
   var diary = cut_at_noon()
   earlier = diary.backdated(30, noon) else panic("there's room")
   diary.fill_in(earlier, noon)
-  diary.erase(earlier, noon + 20)
+  diary.erase(earlier, noon + 20, noon + 20)
   expect parts_of(diary.history(noon + 25)) == [(:grid, 30), (:unknown, 30), (:no_power, 25)]
 }
 
@@ -168,23 +168,31 @@ test "each correction keeps what was shown, and none renews the tap" {
   var diary = corrected_cut()
   diary.fill_in(diary.backdated(10, noon + 400) else panic("there's room"), noon + 400)
   expect since_noon(diary, 721)[3..] == [(:no_power, 280), (:unknown, 321)]
-  diary.erase(from_memory(noon + 60, noon + 110, :generator), noon + 720)
+  diary.erase(from_memory(noon + 60, noon + 110, :generator), noon + 720, noon + 720)
   expect since_noon(diary, 721)[3..] == [(:no_power, 600), (:unknown, 1)]
 }
 
 test "after a correction, only the last part of the tap's time is running" {
   diary = corrected_cut()
-  expect diary.history(noon + 310).stretches.map(it => diary.is_running(it, noon + 310))
+  expect diary.history(noon + 310).stretches.map(it => diary.is_running(it, noon + 310, noon + 310))
     == [false, false, false, true]
+}
+
+test "erasing the last entry stops a tap whose correction the clock has been put back past" {
+  var diary = corrected_cut()
+  last = diary.history(noon + 200).stretches.last() else panic("there are entries")
+  diary.erase(last, noon + 200, noon + 202)
+  expect since_noon(diary, 400)[2..] == [(:unknown, 80), (:no_power, 100), (:unknown, 100)]
 }
 
 test "a yes doesn't bring back time that was erased" {
   var diary = cut_at_noon()
   entry = from_memory(noon + 240, noon + 300, :no_power)
   diary.fill_in(entry, noon + 300)
-  diary.erase(entry, noon + 300)
+  diary.erase(entry, noon + 301, noon + 301)
   diary.vouch(noon + 800)
-  expect since_noon(diary, 800) == [(:no_power, 240), (:unknown, 60), (:no_power, 500)]
+  expect since_noon(diary, 800)
+    == [(:no_power, 240), (:unknown, 60), (:no_power, 1), (:no_power, 499)]
 }
 
 test "a yes's 72 hours run from the tap itself, and not from its correction" {
@@ -340,7 +348,7 @@ test "any run of taps and corrections reads as an hour-by-hour model does" (step
         model.tap(model.tapped)
       }
       :erase(ago) => if entry_at(diary, ago, model.hours.size * hour) is some(entry) {
-        diary.erase(entry, model.hours.size * hour)
+        diary.erase(entry, model.hours.size * hour, model.hours.size * hour)
         model.erase(entry, model.hours.size)
       }
       :enter(entered) => enter_in_both(edit diary, edit model, entered, none)

@@ -39,15 +39,16 @@ pub view Editor() {
 }
 
 view Form(original: Stretch, opened_at: Minute) {
-  var typed = Draft(original, is_still_going: store.diary.is_running(original, wall_clock.now))
+  var typed =
+    Draft(original, is_still_going: store.diary.is_running(original, opened_at, wall_clock.now))
   var has_touched_box = false
   var has_tried = false
 
   live replacing = if original.state == :unknown { none } else { some(original) }
 
   // The tick that the form opens with is nobody's word, so it lasts only while the entry runs.
-  live is_ticked =
-    @typed.is_still_going and (@has_touched_box or store.diary.is_running(original, wall_clock.now))
+  live is_running = store.diary.is_running(original, opened_at, wall_clock.now)
+  live is_ticked = @typed.is_still_going and (@has_touched_box or @is_running)
   live on_screen = Draft { ..@typed, is_still_going: @is_ticked }
 
   fn set_box(is_on: Bool) {
@@ -64,7 +65,7 @@ view Form(original: Stretch, opened_at: Minute) {
   }
 
   fn erase() {
-    store.erase(original)
+    store.erase(original, opened_at)
     finish("Erased. That time is now unknown.", :info)
   }
 
@@ -81,7 +82,7 @@ view Form(original: Stretch, opened_at: Minute) {
     if @on_screen.problem(wall_clock.now) is some(problem) {
       if @has_tried { <p class="alert danger" role="alert">{problem.message}</p> }
     } else {
-      <Preview typed={@on_screen} replacing={@replacing}/>
+      <Preview typed={@on_screen} replacing={@replacing} opened_at={opened_at}/>
     }
     <footer>
       if @replacing is not none {
@@ -127,9 +128,9 @@ view TimeFields(edit typed: Draft, has_end: Bool) {
   }
 }
 
-view Preview(typed: Draft, replacing: Stretch?) {
+view Preview(typed: Draft, replacing: Stretch?, opened_at: Minute) {
   entry = typed.entry(wall_clock.now) catch _ { return }
-  lost = written_over(entry, replacing)
+  lost = written_over(entry, replacing, opened_at)
 
   <p class="alert preview" class.warning={lost > 0} role="status">
     "That’s {words.length(entry.length())}."
@@ -137,8 +138,8 @@ view Preview(typed: Draft, replacing: Stretch?) {
   </p>
 }
 
-fn written_over(entry: Stretch, replacing: Stretch?) -> Int {
+fn written_over(entry: Stretch, replacing: Stretch?, opened_at: Minute) -> Int {
   var others = copy store.diary
-  if replacing is some(earlier) { others.erase(earlier, wall_clock.now) }
+  if replacing is some(earlier) { others.erase(earlier, opened_at, wall_clock.now) }
   totals_of(others.history(wall_clock.now).window(entry.from, entry.to)).known()
 }

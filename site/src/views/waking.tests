@@ -55,6 +55,16 @@ test "a tap on waking doesn't bring back a lapsed cut" {
   expect totals(tab) == ["1 h", "0 min", "0 min", "13 h 30 min"]
 }
 
+test "erasing the running entry from a page that hadn't caught up stops the recording" {
+  tab = tap_and_wait("Light off")
+  sleep_for(3h)
+  tab.click("No power, 9:00 am to 9:30 am")
+  expect tab.is_checked("It’s still like this")
+  tab.click("Erase")
+  expect status(tab)[0] == "What’s on right now?"
+  expect totals(tab) == ["1 h", "0 min", "0 min", "3 h 30 min"]
+}
+
 test "an entry that lapsed in the night opens unticked" {
   tab = tap_and_wait("Light off")
   sleep_for(13h)
