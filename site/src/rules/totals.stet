@@ -80,6 +80,27 @@ pub fn Totals.per_day(self, amount: Int) -> Int? {
   (amount * day + @known() / 2) / @known()
 }
 
+// Returns the minutes that would be saved in 30 days. It's none until there's a whole day to go by.
+pub fn Totals.saved_per_month(self, saved: Size) -> Int? {
+  claim (result is none) == (@grid + @generator + @no_power < 24 * 60)
+
+  // At that rate, the whole period saves just what it did, so none is credited to unknown time.
+  spec period = @grid + @generator + @no_power + @unknown
+  claim if result is some(monthly) and @unknown >= 0 {
+    -period <= 2 * (monthly * period - saved * 30 * 24 * 60) <= period
+  }
+
+  @per_day(30 * saved)
+}
+
+// However much of a period is paused, the same saving gives the same month.
+pub proof fn pausing_never_raises_the_month(recorded: Totals, paused: Totals, saved: Size) {
+  require recorded.all() == paused.all() and 0 <= recorded.unknown <= paused.unknown
+  claim if paused.saved_per_month(saved) is some(monthly) {
+    recorded.saved_per_month(saved) == monthly
+  }
+}
+
 // Nigeria's tariff bands each promise at least so many hours of grid a day.
 pub table band(whole_hours: Int) -> Str? {
   20..=24 => "A"

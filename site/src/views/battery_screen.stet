@@ -107,7 +107,7 @@ view Outcome(replay: Replay, counted: Totals) {
     <div>
       <dt>"Fuel saved"</dt>
       <dd>{words.naira(settings.setup.fuel_cost(@saved))}</dd>
-      if counted.per_day(30 * @saved) is some(monthly) {
+      if counted.saved_per_month(@saved) is some(monthly) {
         <dd>"About {words.naira(settings.setup.fuel_cost(monthly))} a month"</dd>
       }
     </div>
