@@ -109,7 +109,11 @@ store.stet, settings.stet, shown.stet and wall_clock.stet have the shared state,
   long as it really did. The default load, charger and fuel cost are guesses to replace.
 - **A run of the generator** ends at any minute that isn't plain *Generator*. So after *Generator and
   grid*, a battery that was flat can take over again, as it did before there were appliances.
-- **Daily and monthly figures** are for 24 hours and 30 days of known time.
+- **Pattern's daily figures** are for 24 hours of known time, so they lean toward the hours that were
+  recorded. Pausing each day while the grid is on makes the supply look worse than it is.
+- **"About … a month"** spreads the time saved over the whole period, unknown time included, and gives 30
+  days of that. Under it, "Or …, if the unknown time was like the rest" is for 30 days of known time, and
+  is left out if it's the same sum. Both need 24 known hours, and round to the minute, then to the naira.
 - **Times are the wall clock's,** so a link reads the same anywhere. Lagos never changes its clocks.
   Where they do change, that night is an hour out.
 - **A tap that's dated over 12 hours before the diary's last entry ends** was made by a wrong clock.
@@ -241,6 +245,10 @@ is that:
 - the week's load gives each hour the load that the replay uses. Drawing it is only tested;
 - adding or changing a valid appliance touches no other setting, and is refused only if it would be the
   31st.
+
+**"About … a month" never credits a saving to unknown time.** It's proved that its minutes are those
+that were saved, spread over the whole period, to the nearest minute, and that there's a figure just when
+24 hours are known. Turning those minutes into naira, and the second sum, are only tested.
 
 It's also proved that the best fit is the smallest listed size that saves at least 90% of what the best
 one does, and that *Start a new diary*, *Make it my diary* and *Erase those entries* act only after a yes.

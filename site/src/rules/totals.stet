@@ -90,7 +90,8 @@ pub fn Totals.saved_per_month(self, saved: Size) -> Int? {
     -period <= 2 * (monthly * period - saved * 30 * 24 * 60) <= period
   }
 
-  @per_day(30 * saved)
+  if @known() < day { return none }
+  (saved * 30 * day + @all() / 2) / @all()
 }
 
 // However much of a period is paused, the same saving gives the same month.

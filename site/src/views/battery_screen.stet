@@ -107,11 +107,22 @@ view Outcome(replay: Replay, counted: Totals) {
     <div>
       <dt>"Fuel saved"</dt>
       <dd>{words.naira(settings.setup.fuel_cost(@saved))}</dd>
-      if counted.saved_per_month(@saved) is some(monthly) {
-        <dd>"About {words.naira(settings.setup.fuel_cost(monthly))} a month"</dd>
-      }
+      <MonthlySaving saved={@saved} counted={counted}/>
     </div>
   </dl>
+}
+
+// The diary can't tell what happened in unknown time, so this gives a sum for each way of taking
+// it.
+view MonthlySaving(saved: Size, counted: Totals) {
+  spread = counted.saved_per_month(saved) else return
+  scaled_up = counted.per_day(30 * saved) else return
+  (sum, scaled_up_sum) = (settings.setup.fuel_cost(spread), settings.setup.fuel_cost(scaled_up))
+
+  <dd>"About {words.naira(sum)} a month"</dd>
+  if scaled_up_sum != sum {
+    <dd>"Or {words.naira(scaled_up_sum)}, if the unknown time was like the rest"</dd>
+  }
 }
 
 view Reasons(replay: Replay) {

@@ -37,10 +37,14 @@ test "the best fit is shown until another size is picked" {
   expect tab.is_visible("With a 7.5 kWh battery")
   tab.click(css("[data-size='2000']"))
   expect tab.texts(css(".outcome dd")) == [
-    "3 h 27 min", "Of 14 h 15 min",
+    "3 h 27 min",
+    "Of 14 h 15 min",
     "10 h 48 min",
-    "3 h 45 min", "Of 3 h 45 min",
-    "₦3,450", "About ₦51,750 a month",
+    "3 h 45 min",
+    "Of 3 h 45 min",
+    "₦3,450",
+    "About ₦43,583 a month",
+    "Or ₦51,750, if the unknown time was like the rest",
   ]
   expect tab.texts(css(".reasons li")) == [
     "Grid was on 45 min",

@@ -3,8 +3,9 @@ import test_tabs { BrowserTab, css, open_tab }
 import ../rules/clock { day, hour }
 import ../rules/helpers { timeline_of }
 import ../rules/link { Sent }
+import ../rules/setup { Setup }
 import ../rules/supply { State }
-import ./pages { start }
+import ./pages { open_with, start, use_setup, weekend }
 
 with test_tabs
 
@@ -47,4 +48,15 @@ test "pausing for work leaves the month's sum as it was, and adds what it might 
 test "the example has both sums" {
   expect fuel_saved(open_tab("/#example"))
     == ["₦79,800", "About ₦114,000 a month", "Or ₦123,567, if the unknown time was like the rest"]
+}
+
+test "the second sum is left out when it comes to the same naira" {
+  tab = open_with(weekend)
+  use_setup(tab, Setup { fuel_cost_an_hour: 0 })
+  expect fuel_saved(tab) == ["₦0", "About ₦0 a month"]
+}
+
+test "neither sum is given until 24 hours are known" {
+  (grid, lines) = each((23 * hour - 1, 1), (23 * hour, 3))
+  expect fuel_saved(open_with([(:grid, grid), (:unknown, day), (:generator, hour)])).size == lines
 }
