@@ -68,6 +68,11 @@ pub fn warns_of_unsaved_changes(tab: BrowserTab) -> Bool {
   tab.is_visible("Your changes couldn't be saved on this device.")
 }
 
+// Reads what the form says about stopping the recording.
+pub fn stop_warning(tab: BrowserTab) -> Text? {
+  tab.texts(css("dialog *")).last_where(it => it.starts_with("Saving stops"))
+}
+
 // Reads the card's headline, and the line under it.
 pub fn status(tab: BrowserTab) -> List<Text> { tab.texts(css(".now hgroup > *")) }
 

@@ -1,6 +1,6 @@
 // Stopping the recording from the form.
 import test_tabs { BrowserTab, css, open_tab, role, wait }
-import ./pages { come_back_after, read_pattern, status, totals }
+import ./pages { come_back_after, read_pattern, status, stop_warning, totals }
 
 with test_tabs
 
@@ -37,6 +37,8 @@ test "giving that entry an end stops the recording" {
   tab.click("Change Mon 1 Mar, 8:00 am")
   tab.click("It’s still like this")
   tab.type("Until about", "08:30")
+  expect stop_warning(tab)
+    == "Saving stops the recording, and 30 min after this entry becomes unknown."
   tab.click("Save")
   tab = come_back_after(tab, 3h)
   expect cuts(tab) == ["1", "30 min"]
@@ -62,4 +64,61 @@ test "once the tap has a row of its own, erasing the rough one takes just that h
   tab.click("Erase")
   tab = come_back_after(tab, 2h + 55m)
   expect cuts(tab) == ["1", "3 h"]
+}
+
+fn type_entry(tab: BrowserTab, what: Str, from: Str, to: Str) {
+  tab.click(role(:radio, what))
+  tab.type("From about", from)
+  tab.type("Until about", to)
+}
+
+// Taps Light off at 8 am, opens the form at 9, and types half an hour of Generator at 7 pm.
+fn leave_form_open_all_day() -> BrowserTab {
+  var tab = come_back_after(open_tab("/"), 23h)
+  tab.click("Light off")
+  tab = come_back_after(tab, 1h)
+  tab.click("Fill in missed time")
+  wait(10h)
+  type_entry(tab, "Generator", "09:30", "10:00")
+  tab
+}
+
+test "a form that was left open says how much of the cut would go, as the clock moves" {
+  tab = leave_form_open_all_day()
+  expect tab.has_text(css(".preview"), "It writes over 30 min of other entries.")
+  expect stop_warning(tab)
+    == "Saving stops the recording, and 9 h after this entry becomes unknown."
+  wait(1m)
+  expect stop_warning(tab)
+    == "Saving stops the recording, and 9 h 1 min after this entry becomes unknown."
+  tab.click("Cancel")
+  expect status(tab) == ["Light is off", "Since 8:00 am · 11 h 1 min"]
+}
+
+test "saving that form takes just the time that it named" {
+  tab = leave_form_open_all_day()
+  tab.click("Save")
+  expect status(tab)[0] == "What’s on right now?"
+  expect totals(tab) == ["0 min", "30 min", "1 h 30 min", "9 h"]
+}
+
+test "the form says that saving stops the recording only while it would" {
+  (change, headline) = each(
+    ("nothing", "What’s on right now?"),
+    ("the end", "Light is off"),
+    ("the box", "Light is on"),
+    ("the state", "Light is off"),
+  )
+  var tab = open_tab("/")
+  tab.click("Light off")
+  tab = come_back_after(tab, 3h)
+  tab.click("Fill in missed time")
+  tab.click(role(:radio, "Grid"))
+  expect stop_warning(tab) == "Saving stops the recording."
+  if change == "the end" { tab.type("Until about", "11:30") }
+  if change == "the box" { tab.click("It’s still like this") }
+  if change == "the state" { tab.click(role(:radio, "No power")) }
+  expect (stop_warning(tab) is none) == (change != "nothing")
+  tab.click("Save")
+  expect status(tab)[0] == headline
 }

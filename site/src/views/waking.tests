@@ -3,7 +3,9 @@ import test_tabs { BrowserTab, css, open_tab, role, wait }
 import ../rules/helpers { each_minute }
 import ../rules/supply { Switch }
 import ../wall_clock { Phone }
-import ./pages { FakePhone, open_with, read_pattern, saved_diary, send_from, start, status, totals }
+import ./pages {
+  FakePhone, open_with, read_pattern, saved_diary, send_from, start, status, stop_warning, totals,
+}
 
 with test_tabs, Phone = FakePhone { time: Clock.now() }
 
@@ -108,6 +110,21 @@ test "a form that was left open is saved at the real time" {
   tab.click("Save")
   expect status(tab) == ["Light is on", "Since 8:00 am · 4 h 30 min"]
   expect tab.is_visible("Grid, 8:00 am to 12:30 pm")
+}
+
+test "Save on a form that hadn't caught up first says what would go" {
+  (until, lost) = each(("09:30", "3 h"), ("10:30", "2 h"))
+  tab = tap_and_wait("Light off")
+  tab.click("Fill in missed time")
+  tab.click(role(:radio, "Generator"))
+  sleep_for(3h)
+  tab.type("Until about", until)
+  tab.click("Save")
+  expect stop_warning(tab)
+    == "Saving stops the recording, and {lost} after this entry becomes unknown."
+  expect status(tab)[0] == "Light is off"
+  tab.click("Save")
+  expect status(tab)[0] == "What’s on right now?" and totals(tab)[3] == lost
 }
 
 test "a morning that's chosen on waking runs until noon" {
