@@ -96,6 +96,10 @@ store.stet, settings.stet, shown.stet and wall_clock.stet have the shared state,
   tap carries on after it. The page can't know better, so if the change lasted, tap what's on now.
 - **An entry that ends in the very minute of the tap** says what came before it, so the tap carries on.
 - **Erasing the running entry,** or saving it with *It's still like this* unticked, stops the recording.
+- **The form says "Saving stops the recording"** whenever it would, and how much known time after the
+  entry would become unknown. That follows the clock and what's typed. If the form was behind, as on a
+  phone that has just woken, *Save* shows the new warning and has to be pressed again. Ending a tap that
+  has lapsed gets the warning only if known time would go too.
 - **The generator running while the grid is on** counts as generator time, since it burns fuel. It's
   no part of a cut unless it's in a flicker, it's included in "Grid on, per day", and no battery is
   credited with saving it.
@@ -199,6 +203,12 @@ and not the joined cuts, is only tested.
 - erasing spares any minute that another tab has given a different state since the form was opened;
 - *Tapped late by* gives the present state to just that many minutes before it began, and always
   leaves some of what came before. It's refused only when there's no room for that, or no tap is running.
+
+**Saving the form never stops the recording without having said so.** That's checked on every save,
+against the latest diary and the clock. It's proved that a save stops the recording only if it's given a
+warning, that any rise in unknown time after the entry is then just what the warning names, that a refused
+save changes nothing, and that one with the right warning is never refused. That the form shows the
+warning which it passes in, and shows none when the recording goes on, is only tested.
 
 **Entries that are dated later than now go only when you say so, until their time comes.** Then a tap
 that's running writes over them, without asking. It's proved that:

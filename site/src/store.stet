@@ -2,7 +2,7 @@
 import storage
 import extra/undo
 import ./rules/clock { Minute }
-import ./rules/diary { Diary }
+import ./rules/diary { Diary, Stop }
 import ./rules/supply { Switch }
 import ./rules/timeline { Stretch }
 import ./wall_clock
@@ -27,7 +27,7 @@ fn catch_up() {
   wall_clock.refresh()
 }
 
-fn change(make_change: pure fn(edit Diary, Minute)) {
+fn change<E>(make_change: pure fn(edit Diary, Minute) fails E) fails E {
   now = wall_clock.refresh()
   before = @slot.change(saved => {
     earlier = copy saved
@@ -58,8 +58,14 @@ pub fn vouch() { change((it, now) => it.vouch(now)) }
 
 pub fn backdate(minutes: Size) { change((it, now) => it.backdate(minutes, now)) }
 
-pub fn fill_in(entry: Stretch, is_still_going: Bool, replacing: Stretch?, opened_at: Minute) {
-  change((it, now) => it.enter(entry, is_still_going, replacing, opened_at, now))
+pub fn fill_in(
+  entry: Stretch,
+  is_still_going: Bool,
+  replacing: Stretch?,
+  opened_at: Minute,
+  warned: Stop?,
+) {
+  change((it, now) => it.enter_as_warned(entry, is_still_going, replacing, opened_at, warned, now))
 }
 
 pub fn erase(entry: Stretch, opened_at: Minute) {

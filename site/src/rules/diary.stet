@@ -37,7 +37,7 @@ fn Tap.is_too_old_to_vouch_for(self, now: Minute) -> Bool { now - @at > vouching
 pub type Diary { pub readonly settled: Timeline, pub readonly last_tap: Tap? = none }
   where settled.from == 0 and settled.to == end_of_time
   // Only someone who says how things stand now starts a fresh 12 hours.
-  claim every method except [tap, vouch, enter] { starts_no_tap(old self, self) }
+  claim every method except [tap, vouch, enter, enter_as_warned] { starts_no_tap(old self, self) }
 
 spec fn starts_no_tap(before: Diary, after: Diary) -> Bool {
   tap = after.last_tap else return true
@@ -200,9 +200,73 @@ pub fn Diary.fill_in(edit self, stretch: Stretch, now: Minute) {
   @settled.write(stretch)
 }
 
+// A save that stops the recording, and how many known minutes after its entry become unknown.
+pub data Stop { lost: Int }
+
+pub data Unwarned {}
+
+// Returns what the form has to warn of before it saves this entry.
+pub fn Diary.stop_on_entering(
+  self,
+  entry: Stretch,
+  is_still_going: Bool,
+  replacing: Stretch?,
+  opened_at: Minute,
+  now: Minute,
+) -> Stop? {
+  var after = copy self
+  after.enter(entry, is_still_going, replacing, opened_at, now)
+  if @last_tap is none or after.last_tap is not none { return none }
+  lost = after.unknown_since(entry.to, now) - @unknown_since(entry.to, now)
+
+  // A tap that has lapsed isn't recording, so ending it matters only if known time goes too.
+  if @state_now(now) == :unknown and lost == 0 { none } else { Stop { lost } }
+}
+
+fn Diary.unknown_since(self, from: Minute, now: Minute) -> Int {
+  claim result == range_list(from, now).count(minute => @says(minute, now) == :unknown)
+
+  if from > now { return 0 }
+  totals_of(@read(now).between(from, now)).unknown
+}
+
+// Saves an entry, unless that would stop the recording in a way that the form hasn't warned of. A
+// form can be behind the clock, or behind another tab.
+pub fn Diary.enter_as_warned(
+  edit self,
+  entry: Stretch,
+  is_still_going: Bool,
+  replacing: Stretch?,
+  opened_at: Minute,
+  warned: Stop?,
+  now: Minute,
+) {
+  // The recording never stops without a warning, and that names all the time that goes.
+  claim if old @state_now(now) != :unknown and @state_now(now) == :unknown {
+    warned is not none or (is_still_going and entry.to != now)
+  }
+
+  claim if old @last_tap is not none and @last_tap is none {
+    lost = @unknown_since(entry.to, now) - old @unknown_since(entry.to, now)
+    lost == 0 or warned?.lost == lost
+  }
+
+  // A form that's up to date is never refused.
+  claim if warned == old @stop_on_entering(entry, is_still_going, replacing, opened_at, now) {
+    succeeds
+  }
+
+  claim if fails { identical(self, old self) }
+  claim is_still_going or starts_no_tap(old self, self)
+
+  stop = @stop_on_entering(entry, is_still_going, replacing, opened_at, now)
+  if stop is not none and stop != warned { fail Unwarned {} }
+  @enter(entry, is_still_going, replacing, opened_at, now)
+}
+
 // Saves an entry from a form that was opened at `opened_at`. One that's still going carries on as
 // if it had been tapped.
-pub fn Diary.enter(
+fn Diary.enter(
   edit self,
   entry: Stretch,
   is_still_going: Bool,

@@ -14,3 +14,4 @@ form { gap: 0.85rem; }
 .parts { display: flex; flex-wrap: wrap; gap: 0.35rem; }
 .parts button { flex: auto; padding-inline: 0.4rem; font-size: 0.85rem; }
 .erase { margin-inline-end: auto; color: var(--destructive); }
+.preview:has(+ .alert) { margin-bottom: 0; }

@@ -2,6 +2,7 @@
 import widgets/dialog
 import widgets/toasts
 import ../rules/clock { Minute, hour }
+import ../rules/diary { Diary, Stop }
 import ../rules/draft { Draft, PartOfDay }
 import ../rules/supply { State }
 import ../rules/timeline { Stretch }
@@ -43,6 +44,7 @@ view Form(original: Stretch, opened_at: Minute) {
     Draft(original, is_still_going: store.diary.is_running(original, opened_at, wall_clock.now))
   var has_touched_box = false
   var has_tried = false
+  var was_held = false
 
   live replacing = if original.state == :unknown { none } else { some(original) }
 
@@ -50,6 +52,7 @@ view Form(original: Stretch, opened_at: Minute) {
   live is_running = store.diary.is_running(original, opened_at, wall_clock.now)
   live is_ticked = @typed.is_still_going and (@has_touched_box or @is_running)
   live on_screen = Draft { ..@typed, is_still_going: @is_ticked }
+  live stop = stop_on_saving(store.diary, @on_screen, @replacing, opened_at, wall_clock.now)
 
   fn set_box(is_on: Bool) {
     @typed.is_still_going = is_on
@@ -58,9 +61,14 @@ view Form(original: Stretch, opened_at: Minute) {
 
   fn save() {
     @has_tried = true
+    warned = @stop  // This is what was on the screen, before the clock is read again.
     now = wall_clock.refresh()
     entry = @on_screen.entry(now) catch _ { return }
-    store.fill_in(entry, @is_ticked, @replacing, opened_at)
+    store.fill_in(entry, @is_ticked, @replacing, opened_at, warned) catch _ {
+      @was_held = true
+      return
+    }
+
     finish("Saved: {entry.state.label}, {words.length(entry.length())}.", :success)
   }
 
@@ -83,6 +91,12 @@ view Form(original: Stretch, opened_at: Minute) {
       if @has_tried { <p class="alert danger" role="alert">{problem.message}</p> }
     } else {
       <Preview typed={@on_screen} replacing={@replacing} opened_at={opened_at}/>
+    }
+    if @stop is some(stop) {
+      <p class="alert warning" role="alert">
+        <b>{warning_of(stop)}</b>
+        if @was_held { " Nothing is saved yet. Press Save again to go ahead." }
+      </p>
     }
     <footer>
       if @replacing is not none {
@@ -142,4 +156,20 @@ fn written_over(entry: Stretch, replacing: Stretch?, opened_at: Minute) -> Int {
   var others = copy store.diary
   if replacing is some(earlier) { others.erase(earlier, opened_at, wall_clock.now) }
   totals_of(others.history(wall_clock.now).window(entry.from, entry.to)).known()
+}
+
+fn stop_on_saving(
+  diary: Diary,
+  typed: Draft,
+  replacing: Stretch?,
+  opened_at: Minute,
+  now: Minute,
+) -> Stop? {
+  entry = typed.entry(now) catch _ { return none }
+  diary.stop_on_entering(entry, typed.is_still_going, replacing, opened_at, now)
+}
+
+fn warning_of(stop: Stop) -> Text {
+  if stop.lost == 0 { return "Saving stops the recording." }
+  "Saving stops the recording, and {words.length(stop.lost)} after this entry becomes unknown."
 }

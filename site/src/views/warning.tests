@@ -34,6 +34,25 @@ fn pass(tab: BrowserTab, spell: Spell, edit now: Minute) {
   if not spell.is_asleep { wait(1m) }
 }
 
+test "Save first warns of a tap that another tab made while this one was frozen" {
+  tab = open_tab("/")
+  tab.click("Light on")
+  var now: Minute = start
+  pass(tab, Spell { hours: 1, in_other_tab: :nothing, is_asleep: false }, edit now)
+  tab.click("Fill in missed time")
+  tab.click(role(:radio, "Grid"))
+  pass(tab, Spell { hours: 0, in_other_tab: :tap(:no_power), is_asleep: true }, edit now)
+  pass(tab, Spell { hours: 2, in_other_tab: :nothing, is_asleep: true }, edit now)
+  tab.type("Until about", "11:00")
+  wait(1m)
+  expect stop_warning(tab) is none
+  tab.click("Save")
+  expect tab.texts(role(:alert)) == [
+    "Saving stops the recording, and 1 h after this entry becomes unknown. Nothing is saved yet. Press Save again to go ahead.",
+  ]
+  expect saved_diary(tab).state_now(now) == :no_power
+}
+
 // Works out the warning that a save called for, from the diary on each side of it.
 fn warning_due(before: Diary, after: Diary, end: Minute, now: Minute) -> Text? {
   was = each_minute(before.history(now).window(end, now))
