@@ -1,5 +1,10 @@
-import test_tabs { BrowserTab, css, role, wait }
-import ./pages { open_with, strip, weekend }
+import test_tabs { BrowserTab, css, open_tab, role, wait }
+import ../rules/clock { hour }
+import ../rules/helpers { timeline_of }
+import ../rules/link { Sent }
+import ../rules/supply { State }
+import ../rules/timeline { Stretch }
+import ./pages { open_with, start, strip, weekend }
 
 with test_tabs
 
@@ -35,4 +40,37 @@ test "the keyboard can find out when the battery went flat" {
   tab.press_in("Also charge it from the generator", "tab")
   wait(1s)
   expect tab.texts(role(:tooltip)) == ["On battery, 6:00 am to 7:48 am"]
+}
+
+const fifteenth = start - 14 * day - 9 * hour  // This is midnight on Monday, 15 February.
+
+fn open_replay(history: Timeline, period: Str) -> BrowserTab {
+  tab = open_tab("/#{link.encode(Sent { name: "", history })}")
+  tab.click("Battery")
+  tab.click(period)
+  tab
+}
+
+// This runs until 3 pm on Sunday, 28 February.
+fn fortnight() -> Timeline {
+  days = List.filled(14, [(State.grid, 18 * hour), (:generator, 4 * hour), (:no_power, 2 * hour)])
+  timeline_of(fifteenth, days.flat_map(it => it)).window(fifteenth, start - 18 * hour)
+}
+
+test "the days before the period are bare, with no charge, and its first day lines up" {
+  tab = open_replay(fortnight(), "7 days")
+  tab.click("Earlier week")
+  expect tab.count(css(".week .is-unknown, .week [aria-label^='Unknown']")) == 0
+  expect strip(tab, "Sat 20 Feb") == ["outside 100%"] and tab.count(css("polygon")) == 1
+  expect strip(tab, "Sun 21 Feb")[..2] == ["outside 62.5%", "grid 12.5%"]
+  expect (graph(tab, "Sun 21 Feb") else "").starts_with("900,100 900,100 ")
+}
+
+test "an unknown hour inside the period is still hatched" {
+  var history = fortnight()
+  six_pm = fifteenth + 6 * day + 18 * hour
+  history.write(Stretch { from: six_pm, to: six_pm + hour, state: :unknown })
+  tab = open_replay(history, "7 days")
+  tab.click("Earlier week")
+  expect tab.attribute(css(".week .is-unknown"), "aria-label") == "Unknown, 6:00 pm to 7:00 pm"
 }
