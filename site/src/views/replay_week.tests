@@ -1,6 +1,7 @@
+import random
 import test_tabs { BrowserTab, css, open_tab, role, wait }
-import ../rules/clock { hour }
-import ../rules/helpers { timeline_of }
+import ../rules/clock { hour, start_of_day, week }
+import ../rules/helpers { each_minute, timeline_of }
 import ../rules/link { Sent }
 import ../rules/supply { State }
 import ../rules/timeline { Stretch }
@@ -73,4 +74,60 @@ test "an unknown hour inside the period is still hatched" {
   tab = open_replay(history, "7 days")
   tab.click("Earlier week")
   expect tab.attribute(css(".week .is-unknown"), "aria-label") == "Unknown, 6:00 pm to 7:00 pm"
+}
+
+type Drawn = bare | hatched | colored
+
+// Reads a day's strip back, a minute at a time. What it doesn't reach is bare.
+fn drawn_minutes(tab: BrowserTab, date: Str) -> List<Drawn> {
+  var drawn = List<Drawn>()
+  for piece in strip(tab, date) {
+    (kind, some(width)) = piece.cut(' ') else panic("a piece has a width")
+    percent = width.replace("%", "").to_float() else panic("a width is a number")
+    minutes = (percent * 14.4).round().to_int() else panic("a width is finite")
+    drawn.grow_by(minutes, match kind {
+      "outside" => :bare
+      "unknown" => :hatched
+      else => :colored
+    })
+  }
+
+  drawn.grow_by(day - drawn.size, :bare)
+  drawn
+}
+
+// Returns the first and last minute of the day at which any charge is drawn.
+fn charge_span(tab: BrowserTab, date: Str) -> (Int, Int)? {
+  if tab.count(css("[aria-label='{date}'] polygon")) == 0 { return none }
+  across = (try graph(tab, date)).split(' ').list().filter_map(it => it.cut(',').0.to_int())
+  (try across.min(), try across.max())
+}
+
+test "each minute is bare outside the period, and hatched only if the diary has it as unknown" {
+  set_time_limit(2m)
+  var rng = random.new(each(0..6))
+  (period, longest) = each(("7 days", week), ("Whole diary", 99 * week))
+  parts = List.filled_by(14, _ => (State.all[rng.below(5)], rng.between(1, 30 * hour)))
+  history = timeline_of(fifteenth + rng.below(day), parts)
+  (minutes, from) = (each_minute(history), max(history.from, history.to - longest))
+  tab = open_replay(history, period)
+  var midnight = start_of_day(history.to - 1)
+  loop {
+    for _ in 0..7 {
+      date = words.date(midnight)
+      expect drawn_minutes(tab, date) == List.filled_by(day, at => {
+        if not (from <= midnight + at < history.to) { return Drawn.bare }
+        if minutes[midnight + at - history.from] == :unknown { :hatched } else { :colored }
+      })
+
+      (first, last) = (max(0, from - midnight), min(day, history.to - midnight))
+      expect charge_span(tab, date) == if first < last { some((first, last)) } else { none }
+      midnight -= day
+    }
+
+    if tab.is_disabled("Earlier week") { break }
+    tab.click("Earlier week")
+  }
+
+  expect midnight + day <= from
 }
