@@ -111,6 +111,8 @@ store.stet, settings.stet, shown.stet and wall_clock.stet have the shared state,
 - **A battery** starts empty, and neither charges nor drains in unknown time. It carries the load
   in every cut, unless you keep it for the generator's hours. Once it's flat, the generator runs for as
   long as it really did. The default load, charger and fuel cost are guesses to replace.
+- **The replay's chart** leaves all time outside the period bare, with no charge drawn, and hatches only
+  unknown time inside it. The Diary screen's chart has no period, and hatches the time before the diary.
 - **A run of the generator** ends at any minute that isn't plain *Generator*. So after *Generator and
   grid*, a battery that was flat can take over again, as it did before there were appliances.
 - **Pattern's daily figures** are for 24 hours of known time, so they lean toward the hours that were

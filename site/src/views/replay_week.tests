@@ -17,7 +17,7 @@ test "a 5 kWh battery fills in 225 minutes, and lasts for 540" {
   tab = open_with(weekend)
   tab.click("Battery")
   tab.click(css("[data-size='5000']"))
-  expect strip(tab, "Fri 26 Feb") == ["unknown 100%"]
+  expect strip(tab, "Fri 26 Feb") == ["outside 100%"]
   expect strip(tab, "Sat 27 Feb") == ["grid 25%", "battery 12.5%", "unknown 37.5%", "battery 25%"]
   expect strip(tab, "Sun 28 Feb")
     == ["generator 12.5%", "grid 62.5%", "battery 3.125%", "battery 18.75%", "both 3.125%"]

@@ -5,7 +5,7 @@ import ../rules/timeline { Stretch, Timeline }
 import ../rules/words
 import ./legend { HourAxis }
 
-// `strip` draws one day, given that day's part of the history.
+// `strip` draws one day, given that day from midnight. Time before the history comes as unknown.
 pub view Week(title: Str, history: Timeline, strip: view(Timeline)) {
   var weeks_back = 0
 
