@@ -1,0 +1,48 @@
+import json
+import test_tabs { BrowserTab, css, open_blank_tab, open_tab }
+import ./rules/helpers { house, listing }
+import ./views/pages { open_with, status, weekend }
+
+with test_tabs
+
+// A test can't kill the browser, so this opens another that has only what's sure to outlast that.
+fn after_crash(tab: BrowserTab) -> BrowserTab {
+  reopened = open_tab("/", browser: "after the crash")
+  for key in tab.stored_keys(:unsent) { reopened.store(:unsent, key, tab.stored(:unsent, key)) }
+  reopened.reload()
+  reopened
+}
+
+// Reads the number of appliances, and the inverter's size.
+fn list_and_inverter(tab: BrowserTab) -> (Int, Text) {
+  tab.click("Battery")
+  (tab.count(css(".appliances li")), tab.value("Inverter (W)"))
+}
+
+test "the appliances and the inverter outlast a crash, as a tap does" {
+  tab = open_with(weekend)
+  tab.click("Battery")
+  tab.click("Appliances")
+  for name in ["Bulb", "Fan", "TV", "Fridge", "AC"] { tab.click("Add {name}") }
+  tab.type("Inverter (W)", "1500")
+  tab.click("Diary")
+  tab.click("Generator on")
+
+  reopened = after_crash(tab)
+  expect status(reopened)[0] == "On the generator"
+  expect list_and_inverter(reopened) == (5, "1500")
+}
+
+test "settings that an earlier version saved open, and are kept with a later change" {
+  tab = open_blank_tab()
+  tab.store(:local, "setup", json.encode(Setup { ..listing(house), inverter: 1500 }))
+  tab.visit("/#example")
+  expect list_and_inverter(tab) == (3, "1500")
+  tab.click("Add Bulb")
+  tab.reload()
+  expect list_and_inverter(tab) == (4, "1500")
+
+  reopened = after_crash(tab)
+  reopened.visit("/#example")
+  expect list_and_inverter(reopened) == (4, "1500")
+}
