@@ -1,4 +1,5 @@
 import site
+import storage
 import widgets/dialog
 import widgets/tabs
 import widgets/toasts
@@ -29,6 +30,9 @@ const config = site.Config {
 
 claim before store.replace_with(_) { dialog.confirm returned true }
 claim before store.erase_future() { dialog.confirm returned true }
+
+// Flat phones are routine, and only this area outlasts a browser that's killed.
+claim before storage.slot(area: area) { area == :unsent }
 
 table Screen | label: Str {
   diary      | "Diary"
