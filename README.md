@@ -9,7 +9,8 @@ experimental.
 
 - **Diary.** Tap *Light on*, *Light off*, *Generator on* or *Generator off* at each change, and pause
   when you go out. Tap any part of a day to fill it in roughly, or to correct it. *Undo* takes back
-  the diary's last change, and *Redo*, in the menu, puts it back. Both last until the page is closed.
+  the diary's last change, and *Redo*, in the menu, puts it back. Both last until the page is closed,
+  or another tab changes the diary.
 - **Pattern** has the totals, the cuts, and the supply by hour and weekday.
 - **Battery** compares seven sizes, and one of your own, for *One steady load* or a list of *Appliances*.
   It gives the highest load in a cut, to size the inverter by, and says why any generator time is left.
@@ -63,6 +64,8 @@ store.stet, settings.stet, shown.stet and wall_clock.stet have the shared state,
   leaves out the surge as a motor starts.
 - **The list, the steady load and the inverter** are kept on the device, and apply to any diary that it
   shows. They aren't in a link. Older settings open as one steady load with no limit.
+- **Every setting on Battery outlasts a browser that's killed,** as the diary does. Settings that an earlier
+  version stored are used until the first change, which stores them all in the new place.
 
 ## Where the brief was silent
 
@@ -266,13 +269,16 @@ It's also proved that the best fit is the smallest listed size that saves at lea
 one does, and that *Start a new diary*, *Make it my diary* and *Erase those entries* act only after a yes.
 *Redo* repeats one that was undone without asking again.
 
-**Where the proofs stop.** Apart from asking before those three, they're about the functions in rules/,
+It's proved too that the diary and the settings are both given the area of storage that's meant to outlast
+a crash. That the browser really keeps them was only tried by hand, by killing Chromium.
+
+**Where the proofs stop.** Apart from asking before those three, and the area of storage, they're about the functions in rules/,
 one call at a time, and say nothing of a call that panics. They don't cover which diary, period, entry or
 minute the page passes in, or what it draws from the answer.
 
 **Checked at run time:** a link or a saved diary that can't be read is refused, and the page says so.
 A link has no checksum, so one that's been altered into another valid link can't be noticed. Saved
-settings that can't be read give way to the defaults, with no warning.
+settings that can't be read give way to an earlier version's, or else the defaults, with no warning.
 
 **Only tested:** how a run of taps, entries, changes, erasures and answers adds up (against a slow,
 plain model); the charge graph and its strips (against a replay that goes minute by minute); removing

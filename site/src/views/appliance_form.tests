@@ -46,7 +46,7 @@ test "an appliance of your own is added, changed in its place, and removed" {
 
 test "a bad value is refused with its reason, and changes nothing" {
   tab = open_list(house)
-  saved = tab.stored(:local, "setup")
+  saved = tab.stored(:unsent, "setup")
   for (field, text, reason) in [
     ("Name", " ", "Give it a name."),
     ("Watts each", "0", "Give from 1 to 10,000 watts."),
@@ -60,7 +60,7 @@ test "a bad value is refused with its reason, and changes nothing" {
     tab.type("Until", "9 am")
     tab.type(field, text)
     tab.click("Save")
-    expect tab.texts(css(".field-error")) == [reason] and tab.stored(:local, "setup") == saved
+    expect tab.texts(css(".field-error")) == [reason] and tab.stored(:unsent, "setup") == saved
     tab.click("Cancel")
   }
 }

@@ -140,10 +140,10 @@ test "a steady load is carried only within the inverter's size, and blank means 
 test "an inverter that makes no sense is refused with a reason, and changes nothing" {
   tab = open_weekend()
   enter(tab, "Inverter (W)", "449")
-  saved = tab.stored(:local, "setup")
+  saved = tab.stored(:unsent, "setup")
   enter(tab, "Inverter (W)", each("0", "100001", "-5", "1.5", "lots"))
   expect tab.has_text(role(:alert), "Give a whole number of watts from 1 to 100,000")
-  expect savings(tab)[0] == "0 min" and tab.stored(:local, "setup") == saved
+  expect savings(tab)[0] == "0 min" and tab.stored(:unsent, "setup") == saved
   expect tab.value("Inverter (W)") == "449"
   enter(tab, "Inverter (W)", "100,000")
   expect savings(tab)[0] == "1 h 3 min" and tab.count(role(:alert)) == 0

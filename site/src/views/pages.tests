@@ -46,7 +46,7 @@ pub fn saved_diary(tab: BrowserTab) -> Diary {
   json.try_decode<Diary>(tab.stored(:unsent, "diary") else "") else panic("a diary should be saved")
 }
 
-pub fn use_setup(tab: BrowserTab, setup: Setup) { tab.store(:local, "setup", json.encode(setup)) }
+pub fn use_setup(tab: BrowserTab, setup: Setup) { tab.store(:unsent, "setup", json.encode(setup)) }
 
 // Reads what each size of battery saves, from the smallest up.
 pub fn savings(tab: BrowserTab) -> List<Text> { tab.texts(css(".saved b")) }
