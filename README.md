@@ -64,8 +64,8 @@ store.stet, settings.stet, shown.stet and wall_clock.stet have the shared state,
   leaves out the surge as a motor starts.
 - **The list, the steady load and the inverter** are kept on the device, and apply to any diary that it
   shows. They aren't in a link. Older settings open as one steady load with no limit.
-- **Every setting on Battery outlasts a browser that's killed,** as the diary does. Settings that an earlier
-  version stored are used until the first change, which stores them all in the new place.
+- **Every setting on Battery outlasts a browser that's killed,** as the diary does. Settings that an
+  earlier version stored still open. The period and the size that's picked last only for the visit.
 
 ## Where the brief was silent
 
@@ -210,10 +210,12 @@ and not the joined cuts, is only tested.
   leaves some of what came before. It's refused only when there's no room for that, or no tap is running.
 
 **Saving the form never stops the recording without having said so.** That's checked on every save,
-against the latest diary and the clock. It's proved that a save stops the recording only if it's given a
-warning, that any rise in unknown time after the entry is then just what the warning names, that a refused
-save changes nothing, and that one with the right warning is never refused. That the form shows the
-warning which it passes in, and shows none when the recording goes on, is only tested.
+against the latest diary and the clock. It's proved that:
+- a save stops the recording only if it's given a warning, so long as an entry that's still going ends now;
+- any rise in unknown time after the entry is then just what that warning names;
+- a save with the right warning is never refused, and one that's refused changes nothing.
+
+That the form shows the warning which it passes in, and none when the recording goes on, is only tested.
 
 **Entries that are dated later than now go only when you say so, until their time comes.** Then a tap
 that's running writes over them, without asking. It's proved that:
@@ -272,9 +274,9 @@ one does, and that *Start a new diary*, *Make it my diary* and *Erase those entr
 It's proved too that the diary and the settings are both given the area of storage that's meant to outlast
 a crash. That the browser really keeps them was only tried by hand, by killing Chromium.
 
-**Where the proofs stop.** Apart from asking before those three, and the area of storage, they're about the functions in rules/,
-one call at a time, and say nothing of a call that panics. They don't cover which diary, period, entry or
-minute the page passes in, or what it draws from the answer.
+**Where the proofs stop.** Apart from asking before those three, and the area of storage, they're about
+the functions in rules/, one call at a time, and say nothing of a call that panics. They don't cover which
+diary, period, entry or minute the page passes in, or what it draws from the answer.
 
 **Checked at run time:** a link or a saved diary that can't be read is refused, and the page says so.
 A link has no checksum, so one that's been altered into another valid link can't be noticed. Saved

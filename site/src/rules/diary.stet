@@ -532,12 +532,17 @@ pub fn Diary.is_running(self, stretch: Stretch, opened_at: Minute, now: Minute) 
   }
 
   // Of the entries that are like the tap, it's just the one that reaches the tap's time. A rough
-  // one has to have reached the present too.
-  claim if @last_tap is some(tap) and tap.runs_from() <= now <= tap.at + 12 * 60 {
+  // one has to have reached the present too, and that's enough if the clock is behind the tap.
+  spec reached_present = stretch.to >= opened_at or stretch.to >= now
+  claim if @last_tap is some(tap) and tap.at <= now <= tap.at + 12 * 60 {
     if stretch.state == tap.state and stretch.state != :unknown {
       result
-        == (stretch.from <= tap.runs_from() <= stretch.to
-          and (not stretch.is_rough or stretch.to >= opened_at or stretch.to >= now))
+        == if reached_present and now < tap.runs_from() {
+          stretch.from <= tap.runs_from()
+        } else {
+          stretch.from <= tap.runs_from() <= stretch.to
+            and (reached_present or not stretch.is_rough)
+        }
     }
   }
 

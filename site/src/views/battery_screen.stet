@@ -112,8 +112,7 @@ view Outcome(replay: Replay, counted: Totals) {
   </dl>
 }
 
-// The diary can't tell what happened in unknown time, so this gives a sum for each way of taking
-// it.
+// The diary can't tell what happened in unknown time, so there are two sums.
 view MonthlySaving(saved: Size, counted: Totals) {
   spread = counted.saved_per_month(saved) else return
   scaled_up = counted.per_day(30 * saved) else return
