@@ -11,7 +11,7 @@ test "the period limits the pattern and the replay, but not the diary" {
   expect tab.texts(css(".saved b"))[6] == "0 min" and tab.has_text(css(".verdict"), "ran for 3 h.")
   expect tab.count(css(".alert")) == 0
   tab.click("Earlier week")
-  expect strip(tab, "Mon 22 Feb") == ["unknown 37.5%", "generator 12.5%", "grid 50%"]
+  expect strip(tab, "Mon 22 Feb") == ["outside 37.5%", "generator 12.5%", "grid 50%"]
   tab.click("Pattern")
   expect tab.texts(css(".weekdays tbody tr > *"))[..3] == ["Monday", "21 h", "3 h"]
   tab.click("Diary")
