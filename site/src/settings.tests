@@ -46,3 +46,30 @@ test "settings that an earlier version saved open, and are kept with a later cha
   reopened.visit("/#example")
   expect list_and_inverter(reopened) == (4, "1500")
 }
+
+fn store_as_earlier_version(tab: BrowserTab, load: Int) {
+  tab.store(:local, "setup", "\{\"load\":{load}}")
+}
+
+fn load_after_reload(tab: BrowserTab) -> Text {
+  tab.reload()
+  tab.click("Battery")
+  tab.value("Load during a cut (W)")
+}
+
+test "an earlier version's settings count only while this one has none that it can read" {
+  tab = open_blank_tab()
+  store_as_earlier_version(tab, 700)
+  tab.visit("/#example")
+  tab.click("Battery")
+  expect tab.value("Load during a cut (W)") == "700"
+  store_as_earlier_version(tab, 800)
+  expect tab.value("Load during a cut (W)") == "800"
+
+  tab.click("Lights and fans")
+  store_as_earlier_version(tab, 900)
+  expect tab.value("Load during a cut (W)") == "200" and load_after_reload(tab) == "200"
+
+  tab.store(:unsent, "setup", "rubbish")
+  expect load_after_reload(tab) == "900" and tab.count(css(".alert, [role=alert]")) == 0
+}

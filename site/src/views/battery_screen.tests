@@ -1,8 +1,9 @@
 // In the weekend's diary, a battery charges for 6 hours, lights 180 dark minutes, and meets 540 of
 // the generator's. It then charges for 15 hours, lights 45, and meets 270. With the usual
 // assumptions, each kWh of its size lasts 108 minutes.
-import test_tabs { BrowserTab, css, role, wait }
-import ./pages { open_with, pieces, savings, warns_of_unsaved_changes, weekend }
+import test_tabs { BrowserTab, css, open_tab, role, wait }
+import ../rules/clock { day, hour }
+import ./pages { open_link, open_with, pieces, savings, start, warns_of_unsaved_changes, weekend }
 
 with test_tabs
 
@@ -15,6 +16,25 @@ fn open_weekend() -> BrowserTab {
 fn enter(tab: BrowserTab, field: Str, text: Str) {
   tab.type(field, text)
   tab.press("enter")
+}
+
+test "the link in README.md gives the figures that it shows there" {
+  tab = open_tab("/#diary..30054960.g300e420.30055680")
+  tab.click("Battery")
+  expect tab.has_text(css(".verdict"), "The generator ran for 7 h. A 3.5 kWh battery")
+  expect tab.texts(css(".name:has(.badge) b")) == ["3.5 kWh"]
+  expect savings(tab) == ["1 h 48 min", "3 h 36 min", "6 h 18 min", "7 h", "7 h", "7 h", "7 h"]
+}
+
+fn alerts_with(grid: Int) -> List<Text> {
+  tab = open_link("Battery", start - 9 * day, [(:grid, grid), (:unknown, day), (:generator, hour)])
+  tab.texts(css(".alert"))
+}
+
+test "there's a warning until a whole week is known" {
+  expect alerts_with(grid: 166 * hour + 59)
+    == ["Only 167 h 59 min is known. Record a week or more before you rely on this."]
+  expect alerts_with(grid: 167 * hour) == []
 }
 
 test "each size has the saving that's worked out by hand" {
@@ -55,6 +75,24 @@ test "the best fit is shown until another size is picked" {
   enter(tab, "Fuel (₦ an hour)", "600")
   tab.click(css("[data-size='1000']"))
   expect tab.texts(css(".outcome dt + dd")) == ["1 h 3 min", "13 h 12 min", "2 h 33 min", "₦630"]
+}
+
+test "the picked size lasts until Battery is left, the period for the visit, and the load for good" {
+  tab = open_tab("/#example")
+  for target in ["Battery", "7 days", css("[data-size='1000']"), "Lights and fans"] {
+    tab.click(target)
+  }
+
+  expect tab.is_visible("With a 1 kWh battery")
+  tab.click("Pattern")
+  tab.click("Battery")
+  expect tab.attribute("7 days", "aria-pressed") == "true"
+  expect tab.is_visible("With a 2 kWh battery")
+  expect tab.texts(css(".name:has(.badge) b")) == ["2 kWh"]
+  tab.reload()
+  tab.click("Battery")
+  expect tab.attribute("Whole diary", "aria-pressed") == "true"
+  expect tab.value("Load during a cut (W)") == "200"
 }
 
 test "each assumption changes the answer, and is kept" {

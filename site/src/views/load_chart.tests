@@ -1,4 +1,4 @@
-import test_tabs { BrowserTab, css }
+import test_tabs { BrowserTab, css, open_tab }
 import ../rules/appliance { Appliance }
 import ../rules/helpers { house, listing }
 import ./pages { open_with, use_setup, weekend }
@@ -37,6 +37,27 @@ test "a bar is read by a tap or by the arrow keys, which stop at the edges" {
     == ["Saturdays, 1 am to 2 am", "450 W, too much for the inverter"]
   for key in ["down", "down", "left", "left"] { tab.press_in(css(".hours"), key) }
   expect tab.texts(css(".reading > *")) == ["Sundays, 12 am to 1 am", "0 W"]
+}
+
+test "common appliances add up by the hours and days that their lines give" {
+  tab = open_tab("/#example")
+  for button in ["Battery", "Appliances", "Add Freezer", "Add Laptop", "Add Pump"] {
+    tab.click(button)
+  }
+
+  expect tab.texts(css(".appliances li")) == [
+    "Freezer 250 W Every day, 24 hours",
+    "Laptop 60 W Monday to Friday, 9 am to 5 pm",
+    "Pump 750 W Every day, 6 am to 7 am",
+  ]
+  for (weekday, hour, when, load) in [
+    (0, 6, "Mondays, 6 am to 7 am", "1,000 W"),
+    (4, 16, "Fridays, 4 pm to 5 pm", "310 W"),
+    (5, 16, "Saturdays, 4 pm to 5 pm", "250 W"),
+  ] {
+    tab.click(css(box(weekday, hour)))
+    expect tab.texts(css(".reading > *")) == [when, load]
+  }
 }
 
 test "an empty list has no bars, and a steady load has no chart" {

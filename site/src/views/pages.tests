@@ -4,8 +4,10 @@ import test_tabs { BrowserTab, css, open_tab, wait }
 import ../rules/clock { day, hour }
 import ../rules/diary { Diary }
 import ../rules/helpers { timeline_of }
+import ../rules/link { Sent }
 import ../rules/setup { Setup }
 import ../rules/supply { State }
+import ../rules/timeline { Timeline }
 import ../wall_clock { Phone }
 
 pub const start = 20_878 * day + 9 * hour
@@ -39,6 +41,15 @@ pub fn open_with(parts: [(State, Int)]) -> BrowserTab {
 
   tab = open_tab("/")
   tab.store(:unsent, "diary", json.encode(diary))
+  tab
+}
+
+pub fn link_to(history: Timeline) -> Text { "/#{link.encode(Sent { name: "", history })}" }
+
+// Opens a link to a diary that begins at `from`, and goes to one of its screens.
+pub fn open_link(screen: Str, from: Int, parts: [(State, Int)]) -> BrowserTab {
+  tab = open_tab(link_to(timeline_of(from, parts)))
+  tab.click(screen)
   tab
 }
 

@@ -122,3 +122,16 @@ test "the form says that saving stops the recording only while it would" {
   tab.click("Save")
   expect status(tab)[0] == headline
 }
+
+test "ending a tap that has lapsed gets no warning, if no known time goes with it" {
+  var tab = open_tab("/")
+  tab.click("Light off")
+  tab = come_back_after(tab, 13h)
+  tab.click("Fill in missed time")
+  tab.click(role(:radio, "Grid"))
+  expect tab.value("From about") == "21:00" and tab.value("Until about") == "22:00"
+  expect tab.texts(css("dialog .alert")) == ["That’s 1 h."] and stop_warning(tab) is none
+  tab.click("Save")
+  expect status(tab)[0] == "What’s on right now?"
+  expect totals(tab) == ["1 h", "0 min", "0 min", "0 min"]
+}

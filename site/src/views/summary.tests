@@ -1,5 +1,5 @@
 import test_tabs { css, open_tab }
-import ./pages { come_back_after, open_with, pieces, weekend }
+import ./pages { come_back_after, open_link, open_with, pieces, start, weekend }
 
 with test_tabs
 
@@ -19,6 +19,24 @@ test "the totals, the daily figures and the cuts are those worked out by hand" {
     "3", "17 h 15 min in all",
     "9 h", "Sat 27 Feb, 6:00 pm",
   ]
+}
+
+test "each band begins at its own whole hour of grid a day" {
+  set_time_limit(2m)
+  (grid, remark) = each(
+    (20 * hour, "Like Band A"),
+    (20 * hour - 1, "Like Band B"),
+    (16 * hour, "Like Band B"),
+    (16 * hour - 1, "Like Band C"),
+    (12 * hour, "Like Band C"),
+    (12 * hour - 1, "Like Band D"),
+    (8 * hour, "Like Band D"),
+    (8 * hour - 1, "Like Band E"),
+    (4 * hour, "Like Band E"),
+    (4 * hour - 1, "Below Band E"),
+  )
+  tab = open_link("Pattern", start - 33 * hour, [(:grid, grid), (:no_power, 24 * hour - grid)])
+  expect tab.texts(css(".facts dd"))[1] == remark
 }
 
 test "a forgotten tap isn't a cut until it's vouched for" {

@@ -32,6 +32,23 @@ test "an Undo that was meant for the load says what it took, and that can be put
   expect status(tab) == ["Light is on", "Since 9:10 am · 20 min"]
 }
 
+test "Undo keeps the last 50 steps" {
+  set_time_limit(2m)
+  tab = open_tab("/")
+  for minute in 0..52 {
+    tab.click(if minute % 2 == 0 { "Light on" } else { "Light off" })
+    wait(1m)
+  }
+
+  for _ in 0..50 {
+    expect tab.is_enabled("Undo")
+    tab.click("Undo")
+  }
+
+  expect tab.is_disabled("Undo")
+  expect status(tab) == ["Light is off", "Since 9:01 am · 51 min"]
+}
+
 type Change = tap | backdate | pause | fill_in | erase | start_over
 
 fn make(tab: BrowserTab, change: Change) {
