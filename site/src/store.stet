@@ -2,7 +2,7 @@
 import storage
 import extra/undo
 import ./rules/clock { Minute }
-import ./rules/diary { Diary, Stop }
+import ./rules/diary { Diary, Save, Stop }
 import ./rules/supply { Switch }
 import ./rules/timeline { Stretch }
 import ./wall_clock
@@ -58,14 +58,8 @@ pub fn vouch() { change((it, now) => it.vouch(now)) }
 
 pub fn backdate(minutes: Size) { change((it, now) => it.backdate(minutes, now)) }
 
-pub fn fill_in(
-  entry: Stretch,
-  is_still_going: Bool,
-  replacing: Stretch?,
-  opened_at: Minute,
-  warned: Stop?,
-) {
-  change((it, now) => it.enter_as_warned(entry, is_still_going, replacing, opened_at, warned, now))
+pub fn enter_as_warned(save: Save, warned: Stop?) {
+  change((it, now) => it.enter_as_warned(save, warned, now))
 }
 
 pub fn erase(entry: Stretch, opened_at: Minute) {

@@ -235,7 +235,8 @@ test "a tap that was saved with only its time and state runs for twelve hours fr
 
 test "an entry up to the present ends a tap that lapsed while the form was open" {
   var diary = corrected_cut()
-  diary.enter(from_memory(noon + 120, noon + 300, :grid), false, none, noon + 300, noon + 721)
+  entry = from_memory(noon + 120, noon + 300, :grid)
+  diary.enter(Save { entry, opened_at: noon + 300 }, noon + 721)
   expect diary.last_tap is none
   expect since_noon(diary, 721)
     == [(:no_power, 60), (:generator, 60), (:grid, 180), (:unknown, 421)]
@@ -243,7 +244,8 @@ test "an entry up to the present ends a tap that lapsed while the form was open"
 
 test "an entry up to the present stops the tap, though the clock was put back in the meantime" {
   var diary = cut_at_noon()
-  diary.enter(from_memory(noon + 60, noon + 240, :grid), false, none, noon + 300, noon + 240)
+  entry = from_memory(noon + 60, noon + 240, :grid)
+  diary.enter(Save { entry, opened_at: noon + 300 }, noon + 240)
   expect since_noon(diary, 400) == [(:no_power, 60), (:grid, 180), (:unknown, 160)]
 }
 
@@ -312,7 +314,7 @@ fn enter_in_both(edit diary: Diary, edit model: Model, entered: Entered, replaci
   to = if is_still_going { now } else { opened_at - ago }
   from = to - length - 1
   entry = from_memory(from * hour, to * hour, state)
-  diary.enter(entry, is_still_going, replacing, opened_at * hour, now * hour)
+  diary.enter(Save { entry, is_still_going, replacing, opened_at: opened_at * hour }, now * hour)
 
   if replacing is some(earlier) { model.erase(earlier, opened_at) }
   model.correct(from, to, state)

@@ -2,7 +2,7 @@
 import widgets/dialog
 import widgets/toasts
 import ../rules/clock { Minute, hour }
-import ../rules/diary { Diary, Stop }
+import ../rules/diary { Diary, Save, Stop }
 import ../rules/draft { Draft, PartOfDay }
 import ../rules/supply { State }
 import ../rules/timeline { Stretch }
@@ -64,7 +64,8 @@ view Form(original: Stretch, opened_at: Minute) {
     warned = @stop  // This is what was on the screen, before the clock is read again.
     now = wall_clock.refresh()
     entry = @on_screen.entry(now) catch _ { return }
-    store.fill_in(entry, @is_ticked, @replacing, opened_at, warned) catch _ {
+    asked = Save { entry, is_still_going: @is_ticked, replacing: @replacing, opened_at }
+    store.enter_as_warned(asked, warned) catch _ {
       @was_held = true
       return
     }
@@ -166,7 +167,8 @@ fn stop_on_saving(
   now: Minute,
 ) -> Stop? {
   entry = typed.entry(now) catch _ { return none }
-  diary.stop_on_entering(entry, typed.is_still_going, replacing, opened_at, now)
+  save = Save { entry, is_still_going: typed.is_still_going, replacing, opened_at }
+  diary.stop_on_entering(save, now)
 }
 
 fn warning_of(stop: Stop) -> Text {

@@ -89,24 +89,28 @@ pub fn Diary.erase(edit self, stretch: Stretch, opened_at: Minute, now: Minute) 
   @settled.write_all_but(shown, stretch.state)
 }
 
+// What one press of Save asks for.
+pub data Save {
+  entry: Stretch,
+  // Whether the entry carries on from its end, as if it had been tapped.
+  is_still_going: Bool = false,
+  // The entry that's being changed, or none if this is a new one.
+  replacing: Stretch? = none,
+  // When the form was opened, which may be long before Save is pressed.
+  opened_at: Minute,
+}
+
 // A save that stops the recording, and how many known minutes after its entry become unknown.
 pub data Stop { lost: Int }
 
 pub data Unwarned {}
 
 // Returns what the form has to warn of before it saves this entry.
-pub fn Diary.stop_on_entering(
-  self,
-  entry: Stretch,
-  is_still_going: Bool,
-  replacing: Stretch?,
-  opened_at: Minute,
-  now: Minute,
-) -> Stop? {
+pub fn Diary.stop_on_entering(self, save: Save, now: Minute) -> Stop? {
   var after = copy self
-  after.enter(entry, is_still_going, replacing, opened_at, now)
+  after.enter(save, now)
   if @last_tap is none or after.last_tap is not none { return none }
-  lost = after.unknown_since(entry.to, now) - @unknown_since(entry.to, now)
+  lost = after.unknown_since(save.entry.to, now) - @unknown_since(save.entry.to, now)
 
   // A tap that has lapsed isn't recording, so ending it matters only if known time goes too.
   if @state_now(now) == :unknown and lost == 0 { none } else { Stop { lost } }
@@ -121,56 +125,38 @@ fn Diary.unknown_since(self, from: Minute, now: Minute) -> Int {
 
 // Saves an entry, unless that would stop the recording in a way that the form hasn't warned of. A
 // form can be behind the clock, or behind another tab.
-pub fn Diary.enter_as_warned(
-  edit self,
-  entry: Stretch,
-  is_still_going: Bool,
-  replacing: Stretch?,
-  opened_at: Minute,
-  warned: Stop?,
-  now: Minute,
-) {
+pub fn Diary.enter_as_warned(edit self, save: Save, warned: Stop?, now: Minute) {
   // The recording never stops without a warning, and that names all the time that goes.
   claim if old @state_now(now) != :unknown and @state_now(now) == :unknown {
-    warned is not none or (is_still_going and entry.to != now)
+    warned is not none or (save.is_still_going and save.entry.to != now)
   }
 
   claim if old @last_tap is not none and @last_tap is none {
-    lost = @unknown_since(entry.to, now) - old @unknown_since(entry.to, now)
+    lost = @unknown_since(save.entry.to, now) - old @unknown_since(save.entry.to, now)
     lost == 0 or warned?.lost == lost
   }
 
   // A form that's up to date is never refused.
-  claim if warned == old @stop_on_entering(entry, is_still_going, replacing, opened_at, now) {
-    succeeds
-  }
-
+  claim if warned == old @stop_on_entering(save, now) { succeeds }
   claim if fails { identical(self, old self) }
-  claim is_still_going or starts_no_tap(old self, self)
+  claim save.is_still_going or starts_no_tap(old self, self)
 
-  stop = @stop_on_entering(entry, is_still_going, replacing, opened_at, now)
+  stop = @stop_on_entering(save, now)
   if stop is not none and stop != warned { fail Unwarned {} }
-  @enter(entry, is_still_going, replacing, opened_at, now)
+  @enter(save, now)
 }
 
-// Saves an entry from a form that was opened at `opened_at`. One that's still going carries on as
-// if it had been tapped.
-fn Diary.enter(
-  edit self,
-  entry: Stretch,
-  is_still_going: Bool,
-  replacing: Stretch?,
-  opened_at: Minute,
-  now: Minute,
-) {
-  claim if replacing is none and entry.to <= now {
+// Saves an entry, whether or not that stops the recording.
+fn Diary.enter(edit self, save: Save, now: Minute) {
+  spec entry = save.entry
+  claim if save.replacing is none and entry.to <= now {
     every minute in 0..entry.to {
       @says(minute, now)
         == if minute < entry.from { (old self).says(minute, now) } else { entry.state }
     }
   }
 
-  claim if is_still_going {
+  claim if save.is_still_going {
     entry.state == :unknown or @last_tap == Tap { at: entry.to, state: entry.state }
   } else {
     starts_no_tap(old self, self)
@@ -181,31 +167,31 @@ fn Diary.enter(
   spec is_overtaken = old @last_tap is some(tap)
     and tap.at < entry.to
     and tap.state != entry.state
-    and (entry.to >= opened_at or entry.to >= now)
-  claim if is_overtaken and not is_still_going { @last_tap is none }
+    and (entry.to >= save.opened_at or entry.to >= now)
+  claim if is_overtaken and not save.is_still_going { @last_tap is none }
   claim if is_overtaken { records_nothing_new(old self, self, entry.to, now) }
 
   // Any other new entry leaves the time after it alone, and the present state too.
-  claim if not is_overtaken and not is_still_going and replacing is none {
+  claim if not is_overtaken and not save.is_still_going and save.replacing is none {
     @state_now(now) == old @state_now(now)
       and every minute in entry.to..now { @says(minute, now) == (old self).says(minute, now) }
   }
 
   // An entry in a lapsed tap's time drops the question, even if it agrees with the tap.
   claim if old @last_tap is some(tap) and tap.has_lapsed(now) and tap.runs_from() < entry.to {
-    is_still_going or @last_tap is none
+    save.is_still_going or @last_tap is none
   }
 
   // A changed entry gives up its old minutes and takes its new ones. No other minute is touched,
   // except those after the point where the change stops the recording.
-  claim if replacing is some(earlier) and entry.to <= now {
-    every minute in 0..(if is_still_going { entry.to } else { now }) {
+  claim if save.replacing is some(earlier) and entry.to <= now {
+    every minute in 0..(if save.is_still_going { entry.to } else { now }) {
       (before, after) = ((old self).says(minute, now), @says(minute, now))
       if entry.from <= minute < entry.to {
         after == entry.state
       } else if earlier.from <= minute < earlier.to and before == earlier.state {
         after == :unknown
-      } else if minute >= earlier.to and (old self).is_running(earlier, opened_at, now) {
+      } else if minute >= earlier.to and (old self).is_running(earlier, save.opened_at, now) {
         after == (old @settled).minutes()[minute]
       } else if minute >= entry.to and is_overtaken {
         after == :unknown or after == (old @settled).minutes()[minute]
@@ -216,13 +202,13 @@ fn Diary.enter(
   }
 
   // Entries that are dated later than now stay.
-  claim if entry.to <= now and (replacing?.to else 0) <= now {
+  claim if entry.to <= now and (save.replacing?.to else 0) <= now {
     every minute in now..end_of_time { @says(minute, now) == (old self).says(minute, now) }
   }
 
   // Giving the running entry an end stops the recording, and changing another one doesn't.
-  claim if replacing is some(earlier) and not is_still_going and not is_overtaken {
-    if (old self).is_running(earlier, opened_at, now) {
+  claim if save.replacing is some(earlier) and not save.is_still_going and not is_overtaken {
+    if (old self).is_running(earlier, save.opened_at, now) {
       @last_tap is none
     } else {
       @state_now(now) == old @state_now(now)
@@ -230,21 +216,23 @@ fn Diary.enter(
   }
 
   // However the last entry got there, nothing more is recorded once it's given an end.
-  claim if replacing is some(earlier) and (old self).ends_with(earlier, now) and entry.to <= now {
-    is_still_going or records_no_more(old self, self, now)
+  claim if save.replacing is some(earlier)
+      and (old self).ends_with(earlier, now)
+      and entry.to <= now {
+    save.is_still_going or records_no_more(old self, self, now)
   }
 
-  if replacing is some(earlier) { @erase(earlier, opened_at, now) }
+  if save.replacing is some(earlier) { @erase(earlier, save.opened_at, now) }
 
-  if reaches_present(entry, opened_at, now)
+  if reaches_present(save.entry, save.opened_at, now)
       and @last_tap is some(tap)
-      and tap.at < entry.to
-      and tap.state != entry.state {
-    @stop_at(min(entry.to, now), now)
+      and tap.at < save.entry.to
+      and tap.state != save.entry.state {
+    @stop_at(min(save.entry.to, now), now)
   }
 
-  @fill_in(entry, now)
-  if is_still_going { @tap(entry.state, entry.to) }
+  @fill_in(save.entry, now)
+  if save.is_still_going { @tap(save.entry.state, save.entry.to) }
 }
 
 // Stops the recording as of `end`. The time since is unknown, except what another tab has filled
