@@ -2,8 +2,9 @@
 // recording.
 part of diary
 
-// Whether the latest tap is carrying on an entry whose form was opened at `opened_at`. If so, the
-// form has "It's still like this" ticked.
+// The running entry is the one that the tap is carrying on: it's in the state that the card shows,
+// it isn't over, and it leads into the tap's time. Its form, which was opened at `opened_at`, has
+// "It's still like this" ticked.
 pub fn Diary.is_running(self, stretch: Stretch, opened_at: Minute, now: Minute) -> Bool {
   // A tick that nobody made mustn't start a recording, or bring back a tap that has lapsed.
   claim if stretch.state == :unknown { not result }
@@ -32,15 +33,18 @@ pub fn Diary.is_running(self, stretch: Stretch, opened_at: Minute, now: Minute) 
     }
   }
 
-  if stretch.state == :unknown or stretch.state != @state_now(now) { return false }
   tap_from = @last_tap?.runs_from() else return false
-  if tap_from < stretch.from { return false }
+  is_at_present = reaches_present(stretch, opened_at, now)
+  is_on_the_card = stretch.state != :unknown and stretch.state == @state_now(now)
 
-  // Another tab may have tapped, or corrected the tap, since the form was opened.
-  if reaches_present(stretch, opened_at, now) { return not (stretch.to < tap_from <= now) }
+  // Only a rough entry's end is somebody's word. A tapped one just ends where it was last drawn.
+  is_over = stretch.is_rough and not is_at_present
 
-  // A phone that has just woken still lists the tap's own entry with the end that it had before.
-  not stretch.is_rough and tap_from <= stretch.to
+  // If the clock has been put back past the tap, the present is as near to it as an entry can get.
+  leads_into_tap =
+    stretch.from <= tap_from and (tap_from <= stretch.to or (is_at_present and now < tap_from))
+
+  is_on_the_card and not is_over and leads_into_tap
 }
 
 // `now` is the earlier if the clock was put back while the form was open.
