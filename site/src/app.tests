@@ -1,7 +1,7 @@
 import test_tabs { css }
 import ./rules/helpers { house, listing }
 import ./rules/supply { State }
-import ./views/pages { open_with, use_setup, weekend }
+import ./views/pages { open_battery, open_with, weekend }
 
 with test_tabs
 
@@ -21,9 +21,7 @@ test "nothing that's clicked or typed at random makes the page panic" {
 
 test "nor does anything that's done at random to a list of appliances" {
   set_time_limit(3m)
-  tab = open_with(weekend)
-  use_setup(tab, listing(house))
-  tab.click("Battery")
+  tab = open_battery(setup: listing(house))
   tab.run_random_steps(80)
 }
 

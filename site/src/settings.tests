@@ -1,7 +1,7 @@
 import json
 import test_tabs { BrowserTab, css, open_blank_tab, open_tab }
 import ./rules/helpers { house, listing }
-import ./views/pages { open_with, status, weekend }
+import ./views/pages { open_battery, status }
 
 with test_tabs
 
@@ -20,8 +20,7 @@ fn list_and_inverter(tab: BrowserTab) -> (Int, Text) {
 }
 
 test "the appliances and the inverter outlast a crash, as a tap does" {
-  tab = open_with(weekend)
-  tab.click("Battery")
+  tab = open_battery()
   tab.click("Appliances")
   for name in ["Bulb", "Fan", "TV", "Fridge", "AC"] { tab.click("Add {name}") }
   tab.type("Inverter (W)", "1500")

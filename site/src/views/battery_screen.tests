@@ -3,20 +3,11 @@
 // assumptions, each kWh of its size lasts 108 minutes.
 import test_tabs { BrowserTab, css, open_tab, role, wait }
 import ../rules/clock { day, hour }
-import ./pages { open_link, open_with, pieces, savings, start, warns_of_unsaved_changes, weekend }
+import ./pages {
+  enter, open_battery, open_link, open_with, pieces, savings, start, warns_of_unsaved_changes,
+}
 
 with test_tabs
-
-fn open_weekend() -> BrowserTab {
-  tab = open_with(weekend)
-  tab.click("Battery")
-  tab
-}
-
-fn enter(tab: BrowserTab, field: Str, text: Str) {
-  tab.type(field, text)
-  tab.press("enter")
-}
 
 test "the link in README.md gives the figures that it shows there" {
   tab = open_tab("/#diary..30054960.g300e420.30055680")
@@ -38,7 +29,7 @@ test "there's a warning until a whole week is known" {
 }
 
 test "each size has the saving that's worked out by hand" {
-  tab = open_weekend()
+  tab = open_battery()
   expect tab.texts(css(".name b"))
     == ["1 kWh", "2 kWh", "3.5 kWh", "5 kWh", "7.5 kWh", "10 kWh", "15 kWh"]
   expect savings(tab) == [
@@ -53,7 +44,7 @@ test "each size has the saving that's worked out by hand" {
 }
 
 test "the best fit is shown until another size is picked" {
-  tab = open_weekend()
+  tab = open_battery()
   expect tab.is_visible("With a 7.5 kWh battery")
   tab.click(css("[data-size='2000']"))
   expect tab.texts(css(".outcome dd")) == [
@@ -96,7 +87,7 @@ test "the picked size lasts until Battery is left, the period for the visit, and
 }
 
 test "each assumption changes the answer, and is kept" {
-  tab = open_weekend()
+  tab = open_battery()
   tab.click("Also use it when the generator was off")
   expect savings(tab)[0] == "3 h 36 min"
   tab.type("Battery type", "Lead-acid")
@@ -112,7 +103,7 @@ test "each assumption changes the answer, and is kept" {
 }
 
 test "a load that makes no sense changes nothing" {
-  tab = open_weekend()
+  tab = open_battery()
   for text in ["0", "", "lots", "-5"] {
     enter(tab, "Load during a cut (W)", text)
     expect savings(tab)[0] == "1 h 3 min"
@@ -120,7 +111,7 @@ test "a load that makes no sense changes nothing" {
 }
 
 test "another size takes its place in the list, but isn't listed twice" {
-  tab = open_weekend()
+  tab = open_battery()
   enter(tab, "Other size (kWh)", "1.5")
   expect tab.texts(css(".name b"))[1] == "1.5 kWh" and savings(tab)[1] == "1 h 57 min"
   for text in ["", "5", "0"] {
@@ -144,7 +135,7 @@ test "a diary with no generator has nothing to save" {
 }
 
 test "a setting that can't be stored is warned of, on any screen, until the settings are stored" {
-  tab = open_weekend()
+  tab = open_battery()
   tab.set_storage_full(true)
   tab.type("Battery type", "Lead-acid")
   wait(1m)
@@ -164,7 +155,7 @@ test "a setting that can't be stored is warned of, on any screen, until the sett
 }
 
 test "a steady load is carried only within the inverter's size, and blank means no limit" {
-  tab = open_weekend()
+  tab = open_battery()
   expect tab.texts(css(".highest dd")) == ["450 W"] and tab.value("Inverter (W)") == ""
   enter(tab, "Inverter (W)", "450")
   expect savings(tab)[0] == "1 h 3 min"
@@ -176,7 +167,7 @@ test "a steady load is carried only within the inverter's size, and blank means 
 }
 
 test "an inverter that makes no sense is refused with a reason, and changes nothing" {
-  tab = open_weekend()
+  tab = open_battery()
   enter(tab, "Inverter (W)", "449")
   saved = tab.stored(:unsent, "setup")
   enter(tab, "Inverter (W)", each("0", "100001", "-5", "1.5", "lots"))
@@ -196,7 +187,7 @@ test "with no cut in the period, the highest load is a dash" {
 }
 
 test "settings from before there were appliances give the figures that they gave" {
-  tab = open_weekend()
+  tab = open_battery()
   tab.store(
     :local,
     "setup",

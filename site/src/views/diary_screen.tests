@@ -1,6 +1,6 @@
 // A night is filled in the next morning, after a tap the evening before.
 import test_tabs { BrowserTab, css, open_tab, role, wait }
-import ./pages { come_back_after, read_pattern, status, totals }
+import ./pages { come_back_after, cuts, fill_in, status, totals, type_entry }
 
 with test_tabs
 
@@ -10,22 +10,6 @@ fn wake_up() -> BrowserTab {
   tab.click("Light off")
   come_back_after(tab, 8h)
 }
-
-// Leaves the form open, with the end that it offers.
-fn start_entry(tab: BrowserTab, what: Str, from: Str) {
-  tab.click("Fill in missed time")
-  tab.click(role(:radio, what))
-  tab.type("From about", from)
-}
-
-fn fill_in(tab: BrowserTab, what: Str, from: Str, to: Str) {
-  start_entry(tab, what, from)
-  tab.type("Until about", to)
-  tab.click("Save")
-}
-
-// These are the number of cuts, and the longest.
-fn cuts(tab: BrowserTab) -> List<Text> { read_pattern(tab, ".facts dt + dd")[1..] }
 
 test "a tap lapses after its own twelve hours, and what was shown at a correction stays" {
   var tab = wake_up()
@@ -73,7 +57,8 @@ test "an entry that agrees with the tap neither stops nor renews it" {
 test "something else that's filled in up to the present stops the recording, however slowly" {
   delay = each(0m, 3m)
   var tab = wake_up()
-  start_entry(tab, "Grid", "03:00")
+  tab.click("Fill in missed time")
+  type_entry(tab, "Grid", "03:00")
   wait(delay)
   tab.click("Save")
   expect status(tab)[0] == "What’s on right now?"
@@ -94,7 +79,8 @@ test "Undo brings back the tap that an entry stopped, with its own twelve hours"
 
 test "an entry that's still going starts a fresh twelve hours" {
   var tab = wake_up()
-  start_entry(tab, "Grid", "03:00")
+  tab.click("Fill in missed time")
+  type_entry(tab, "Grid", "03:00")
   tab.click("It’s still like this")
   tab.click("Save")
   tab = come_back_after(tab, 11h)
@@ -138,7 +124,8 @@ test "giving the running entry an end stops the recording" {
 
 test "stopping the recording keeps what another tab filled in while the form was open" {
   (first, second) = (wake_up(), open_tab("/"))
-  start_entry(first, "Grid", "03:00")
+  first.click("Fill in missed time")
+  type_entry(first, "Grid", "03:00")
   wait(30m)
   fill_in(second, "Generator", "07:10", "07:20")
   first.click("Save")
@@ -176,7 +163,8 @@ test "filling in part of a lapsed tap's time drops the question, and leaves the 
 
 test "filling in the time before a lapsed tap leaves the question standing" {
   tab = wake_up_late()
-  start_entry(tab, "Grid", "18:00")
+  tab.click("Fill in missed time")
+  type_entry(tab, "Grid", "18:00")
   tab.type("Day it began", "2027-03-01")
   tab.type("Until about", "19:00")
   tab.click("Save")

@@ -1,5 +1,7 @@
 import test_tabs { BrowserTab, css, open_tab, role, wait }
-import ./pages { come_back_after, open_with, strip, totals, warns_of_unsaved_changes, weekend }
+import ./pages {
+  come_back_after, fill_in, open_with, strip, totals, warns_of_unsaved_changes, weekend,
+}
 
 with test_tabs
 
@@ -205,14 +207,6 @@ test "a day that you've changed yourself is kept" {
   tab.type("Day it began", "2027-02-28")
   expect choose(tab, "Night") == "2027-02-28 23:00 2027-03-01 06:00"
   expect choose(tab, "Morning") == "2027-02-28 06:00 2027-02-28 12:00"
-}
-
-fn fill_in(tab: BrowserTab, what: Str, from: Str, to: Str) {
-  tab.click("Fill in missed time")
-  tab.click(role(:radio, what))
-  tab.type("From about", from)
-  tab.type("Until about", to)
-  tab.click("Save")
 }
 
 test "an entry is said to be saved only when there's room for it" {

@@ -1,16 +1,9 @@
 import test_tabs { BrowserTab, css, open_tab }
 import ../rules/appliance { Appliance }
 import ../rules/helpers { house, listing }
-import ./pages { open_with, use_setup, weekend }
+import ./pages { appliance_rows, open_battery, use_setup, weekend }
 
 with test_tabs
-
-fn open_chart(setup: Setup) -> BrowserTab {
-  tab = open_with(weekend)
-  use_setup(tab, setup)
-  tab.click("Battery")
-  tab
-}
 
 fn box(weekday: Int, hour: Int) -> Text { "[data-day='{weekday}'] [data-hour='{hour}']" }
 
@@ -20,7 +13,7 @@ fn height(tab: BrowserTab, weekday: Int, hour: Int) -> Text {
 }
 
 test "each bar is as tall as its hour's load, and is marked if that's over the inverter's size" {
-  tab = open_chart(Setup { ..listing(house), inverter: 1349 })
+  tab = open_battery(setup: Setup { ..listing(house), inverter: 1349 })
   expect [5, 6, 18, 20, 22].map(hour => height(tab, 2, hour))
     == ["33%", "13%", "33%", "100%", "33%"]
   expect tab.count(css(".hour .over")) == 14 and tab.count(css("{box(6, 21)} .over")) == 1
@@ -31,7 +24,7 @@ test "each bar is as tall as its hour's load, and is marked if that's over the i
 
 test "a bar is read by a tap or by the arrow keys, which stop at the edges" {
   pump = Appliance { name: "Pump", watts: 450, from: 22, until: 2, days: :weekdays }
-  tab = open_chart(Setup { ..listing([pump]), inverter: 449 })
+  tab = open_battery(setup: Setup { ..listing([pump]), inverter: 449 })
   tab.click(css(box(5, 1)))
   expect tab.texts(css(".reading > *"))
     == ["Saturdays, 1 am to 2 am", "450 W, too much for the inverter"]
@@ -45,7 +38,7 @@ test "common appliances add up by the hours and days that their lines give" {
     tab.click(button)
   }
 
-  expect tab.texts(css(".appliances li")) == [
+  expect appliance_rows(tab) == [
     "Freezer 250 W Every day, 24 hours",
     "Laptop 60 W Monday to Friday, 9 am to 5 pm",
     "Pump 750 W Every day, 6 am to 7 am",
@@ -61,7 +54,7 @@ test "common appliances add up by the hours and days that their lines give" {
 }
 
 test "an empty list has no bars, and a steady load has no chart" {
-  tab = open_chart(listing([]))
+  tab = open_battery(setup: listing([]))
   expect tab.is_visible("The week’s load") and tab.count(css(".hour i")) == 0
   tab.click("One steady load")
   expect not tab.is_visible("The week’s load")
@@ -77,7 +70,7 @@ test "a full list with long names, its chart and its form fit a small phone" {
     days: :weekend,
   }
 
-  tab = open_chart(Setup { ..listing(List.filled(30, long)), inverter: 100_000 })
+  tab = open_battery(setup: Setup { ..listing(List.filled(30, long)), inverter: 100_000 })
   tab.resize(320, 640)
   expect tab.texts(css(".highest dd")) == ["15,000,000 W"]
   expect not tab.overflows_horizontally(css("html"))

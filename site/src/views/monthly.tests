@@ -1,11 +1,9 @@
 // The month's saving, with and without unknown time.
 import test_tabs { BrowserTab, css, open_tab }
 import ../rules/clock { day, hour }
-import ../rules/helpers { timeline_of }
-import ../rules/link { Sent }
 import ../rules/setup { Setup }
 import ../rules/supply { State }
-import ./pages { open_with, start, use_setup, weekend }
+import ./pages { open_battery, open_link, open_with, start }
 
 with test_tabs
 
@@ -19,8 +17,7 @@ fn open_february(daytime: State) -> BrowserTab {
     (:generator, 5 * hour),
     (:grid, hour),
   ]
-  history = timeline_of(first_of_february, List.filled(28, a_day).flat_map(it => it))
-  open_tab("/#{link.encode(Sent { name: "", history })}")
+  open_link("Battery", first_of_february, List.filled(28, a_day).flat_map(it => it))
 }
 
 // Reads what's under Fuel saved, with 3.5 kWh.
@@ -51,8 +48,7 @@ test "the example has both sums" {
 }
 
 test "the second sum is left out when it comes to the same naira" {
-  tab = open_with(weekend)
-  use_setup(tab, Setup { fuel_cost_an_hour: 0 })
+  tab = open_battery(setup: Setup { fuel_cost_an_hour: 0 })
   expect fuel_saved(tab) == ["₦0", "About ₦0 a month"]
 }
 

@@ -1,6 +1,6 @@
 // Helpers for the page tests, whose clock starts at 9 am on Monday, 1 March 2027.
 import json
-import test_tabs { BrowserTab, css, open_tab, wait }
+import test_tabs { BrowserTab, css, open_tab, role, wait }
 import ../rules/clock { day, hour }
 import ../rules/diary { Diary }
 import ../rules/helpers { timeline_of }
@@ -44,6 +44,14 @@ pub fn open_with(parts: [(State, Int)]) -> BrowserTab {
   tab
 }
 
+// Opens Battery on the weekend's diary. With no setup, no settings are stored.
+pub fn open_battery(setup: Setup? = none) -> BrowserTab {
+  tab = open_with(weekend)
+  if setup is some(stored) { use_setup(tab, stored) }
+  tab.click("Battery")
+  tab
+}
+
 pub fn link_to(history: Timeline) -> Text { "/#{link.encode(Sent { name: "", history })}" }
 
 // Opens a link to a diary that begins at `from`, and goes to one of its screens.
@@ -52,15 +60,6 @@ pub fn open_link(screen: Str, from: Int, parts: [(State, Int)]) -> BrowserTab {
   tab.click(screen)
   tab
 }
-
-pub fn saved_diary(tab: BrowserTab) -> Diary {
-  json.try_decode<Diary>(tab.stored(:unsent, "diary") else "") else panic("a diary should be saved")
-}
-
-pub fn use_setup(tab: BrowserTab, setup: Setup) { tab.store(:unsent, "setup", json.encode(setup)) }
-
-// Reads what each size of battery saves, from the smallest up.
-pub fn savings(tab: BrowserTab) -> List<Text> { tab.texts(css(".saved b")) }
 
 pub fn come_back_after(tab: BrowserTab, time: Duration) -> BrowserTab {
   tab.close()
@@ -73,6 +72,32 @@ pub fn send_from(customer: BrowserTab) -> BrowserTab {
   customer.click("Send")
   code = customer.value("Link").cut('#').1 else panic("a link has a fragment")
   open_tab("/#{code}", browser: "another phone")
+}
+
+pub fn use_setup(tab: BrowserTab, setup: Setup) { tab.store(:unsent, "setup", json.encode(setup)) }
+
+// Types in one of Battery's fields, and presses Enter.
+pub fn enter(tab: BrowserTab, field: Str, text: Str) {
+  tab.type(field, text)
+  tab.press("enter")
+}
+
+// Types in a form that's already open. With no `until`, the end is the one that the form offers.
+pub fn type_entry(tab: BrowserTab, what: Str, from: Str, until: Str? = none) {
+  tab.click(role(:radio, what))
+  tab.type("From about", from)
+  if until is some(end) { tab.type("Until about", end) }
+}
+
+// Opens the form, types an entry, and saves it.
+pub fn fill_in(tab: BrowserTab, what: Str, from: Str, until: Str) {
+  tab.click("Fill in missed time")
+  type_entry(tab, what, from, until: until)
+  tab.click("Save")
+}
+
+pub fn saved_diary(tab: BrowserTab) -> Diary {
+  json.try_decode<Diary>(tab.stored(:unsent, "diary") else "") else panic("a diary should be saved")
 }
 
 pub fn warns_of_unsaved_changes(tab: BrowserTab) -> Bool {
@@ -96,6 +121,14 @@ pub fn read_pattern(tab: BrowserTab, selector: Str) -> List<Text> {
 
 // These are grid, generator, no power and unknown.
 pub fn totals(tab: BrowserTab) -> List<Text> { read_pattern(tab, ".totals dt + dd") }
+
+// These are the number of cuts, and the longest, in a diary with under 24 known hours.
+pub fn cuts(tab: BrowserTab) -> List<Text> { read_pattern(tab, ".facts dt + dd")[1..] }
+
+// Reads what each size of battery saves, from the smallest up.
+pub fn savings(tab: BrowserTab) -> List<Text> { tab.texts(css(".saved b")) }
+
+pub fn appliance_rows(tab: BrowserTab) -> List<Text> { tab.texts(css(".appliances li")) }
 
 // Reads a bar back, as the class and the size of each piece in it, such as "grid 25%".
 pub fn pieces(tab: BrowserTab, bar: Str) -> List<Text> {

@@ -2,10 +2,9 @@ import random
 import test_tabs { BrowserTab, css, open_tab, role, wait }
 import ../rules/clock { hour, start_of_day, week }
 import ../rules/helpers { each_minute, timeline_of }
-import ../rules/link { Sent }
 import ../rules/supply { State }
 import ../rules/timeline { Stretch }
-import ./pages { open_with, start, strip, weekend }
+import ./pages { link_to, open_battery, open_with, start, strip }
 
 with test_tabs
 
@@ -14,8 +13,7 @@ fn graph(tab: BrowserTab, date: Str) -> Text? {
 }
 
 test "a 5 kWh battery fills in 225 minutes, and lasts for 540" {
-  tab = open_with(weekend)
-  tab.click("Battery")
+  tab = open_battery()
   tab.click(css("[data-size='5000']"))
   expect strip(tab, "Fri 26 Feb") == ["outside 100%"]
   expect strip(tab, "Sat 27 Feb") == ["grid 25%", "battery 12.5%", "unknown 37.5%", "battery 25%"]
@@ -35,8 +33,7 @@ test "a battery that goes flat after midnight hands over to the generator there"
 }
 
 test "the keyboard can find out when the battery went flat" {
-  tab = open_with(weekend)
-  tab.click("Battery")
+  tab = open_battery()
   tab.click(css("[data-size='1000']"))
   tab.press_in("Also charge it from the generator", "tab")
   wait(1s)
@@ -46,7 +43,7 @@ test "the keyboard can find out when the battery went flat" {
 const fifteenth = start - 14 * day - 9 * hour  // This is midnight on Monday, 15 February.
 
 fn open_replay(history: Timeline, period: Str) -> BrowserTab {
-  tab = open_tab("/#{link.encode(Sent { name: "", history })}")
+  tab = open_tab(link_to(history))
   tab.click("Battery")
   tab.click(period)
   tab

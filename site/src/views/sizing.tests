@@ -2,11 +2,10 @@
 import test_tabs { BrowserTab, css, open_tab }
 import ../rules/appliance { Appliance }
 import ../rules/clock { day, hour }
-import ../rules/helpers { house, listing, timeline_of }
-import ../rules/link { Sent }
+import ../rules/helpers { house, listing }
 import ../rules/setup { Setup }
 import ../rules/supply { State }
-import ./pages { savings, start, use_setup }
+import ./pages { appliance_rows, enter, open_link, savings, start, use_setup }
 
 with test_tabs
 
@@ -14,16 +13,14 @@ const monday_noon = start - 7 * day + 3 * hour  // 22 February 2027
 
 const evening: List<(State, Int)> = [(:grid, 5 * hour), (:generator, 7 * hour)]
 
-fn open_link(setup: Setup, parts: [(State, Int)] = evening, from: Int = monday_noon) -> BrowserTab {
-  tab = open_tab("/#{link.encode(Sent { name: "", history: timeline_of(from, parts) })}")
+fn open_house(
+  setup: Setup,
+  parts: [(State, Int)] = evening,
+  from: Int = monday_noon,
+) -> BrowserTab {
+  tab = open_link("Battery", from, parts)
   use_setup(tab, setup)
-  tab.click("Battery")
   tab
-}
-
-fn enter(tab: BrowserTab, field: Str, text: Str) {
-  tab.type(field, text)
-  tab.press("enter")
 }
 
 // Reads the time saved, and then the time that's left for each reason that has any.
@@ -50,7 +47,7 @@ fn on_battery(tab: BrowserTab) -> List<Text> {
 }
 
 test "the house's savings are the same with no inverter limit, and with one of just its peak" {
-  tab = open_link(listing(house))
+  tab = open_house(listing(house))
   for inverter in ["", "1350"] {
     enter(tab, "Inverter (W)", inverter)
     expect savings(tab)[..5] == ["2 h 24 min", "3 h 24 min", "4 h 18 min", "5 h 36 min", "7 h"]
@@ -60,7 +57,7 @@ test "the house's savings are the same with no inverter limit, and with one of j
 }
 
 test "with an inverter that's a watt too small, the battery holds its charge while the AC is on" {
-  tab = open_link(listing(house))
+  tab = open_house(listing(house))
   enter(tab, "Inverter (W)", "1349")
   expect outcome(tab, 2000)
     == ["4 h 12 min", "Too much for the inverter 2 h", "Battery was flat 48 min"]
@@ -72,14 +69,14 @@ test "with an inverter that's a watt too small, the battery holds its charge whi
 }
 
 test "the generator charges it during the AC's hours, but one that went flat stays off" {
-  tab = open_link(Setup { ..listing(house), inverter: 1349 })
+  tab = open_house(Setup { ..listing(house), inverter: 1349 })
   tab.click("Also charge it from the generator")
   expect outcome(tab, 2000) == ["5 h", "Too much for the inverter 2 h"]
   expect outcome(tab, 1000)[0] == "2 h 24 min" and on_battery(tab) == ["5:00 pm to 7:24 pm"]
 }
 
 test "only ticked appliances count, and with none there's nothing to save" {
-  tab = open_link(listing(house))
+  tab = open_house(listing(house))
   tab.click("AC")
   expect outcome(tab, 2000)[0] == "4 h 12 min" and highest(tab) == "450 W"
   for name in ["AC", "Fridge", "Fan"] { tab.click(name) }
@@ -96,7 +93,7 @@ test "only ticked appliances count, and with none there's nothing to save" {
 }
 
 test "a battery that goes flat in the dark loses its remainder, though a smaller load follows" {
-  tab = open_link(listing(house), parts: [(:grid, 5 * hour), (:no_power, 7 * hour)])
+  tab = open_house(listing(house), parts: [(:grid, 5 * hour), (:no_power, 7 * hour)])
   tab.click("Change AC")
   tab.type("Watts each", "1800")
   tab.click("Save")
@@ -106,7 +103,7 @@ test "a battery that goes flat in the dark loses its remainder, though a smaller
 }
 
 test "a load in unknown time is in no cut, and is no reason for anything" {
-  tab = open_link(Setup { ..listing(house), inverter: 1000 }, parts: [
+  tab = open_house(Setup { ..listing(house), inverter: 1000 }, parts: [
     (:grid, 5 * hour),
     (:generator, 3 * hour),
     (:unknown, 2 * hour),
@@ -116,7 +113,7 @@ test "a load in unknown time is in no cut, and is no reason for anything" {
 }
 
 test "Friday night's appliance runs into Saturday, and nothing runs from Sunday into Monday" {
-  tab = open_link(
+  tab = open_house(
     listing([Appliance { name: "Pump", watts: 450, from: 22, until: 2, days: :weekdays }]),
     parts: [
       (:grid, 12 * hour),
@@ -164,7 +161,7 @@ test "on the example, nine lamps give what a steady load gives, and outlast a re
   tab.reload()
   tab.click("Battery")
   tab.click("Appliances")
-  expect tab.texts(css(".appliances li")) == ["Lamp 9 × 50 W Every day, 24 hours"]
+  expect appliance_rows(tab) == ["Lamp 9 × 50 W Every day, 24 hours"]
   expect tab.value("Inverter (W)") == "449"
 }
 
@@ -179,7 +176,7 @@ test "over a year, 30 lamps of 15 W give what a steady 450 W gives" {
   set_time_limit(2m)
   a_day: List<(State, Int)> = [(:grid, 431), (:no_power, 203), (:generator, 777), (:both, 29)]
   year = List.filled(365, a_day).flat_map(it => it)
-  tab = open_link(Setup {}, parts: year, from: monday_noon - 365 * day)
+  tab = open_house(Setup {}, parts: year, from: monday_noon - 365 * day)
   steady = (savings(tab), outcome(tab, 5000), lit(tab, 5000))
   expect steady.1[0] == "2,050 h 5 min"  // Each day, it lasts 540 minutes, and 203 are dark.
   use_setup(tab, listing(List.filled(30, Appliance { name: "Lamp", watts: 15 })))

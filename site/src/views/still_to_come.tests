@@ -1,11 +1,10 @@
 // A wrong date leaves entries that are dated later than now.
 import test_tabs { BrowserTab, css, open_tab }
 import ../rules/helpers { Length, timeline_of }
-import ../rules/link
 import ../rules/supply { State }
 import ../rules/words
 import ../wall_clock { Phone }
-import ./pages { FakePhone, open_with, start, status, totals }
+import ./pages { FakePhone, link_to, open_with, start, status, totals }
 
 with test_tabs, Phone = FakePhone { time: Clock.now() }
 
@@ -77,9 +76,7 @@ test "a date that has fallen back is pointed out, and loses nothing" {
 
 test "a link shows no notice, though both the sender's diary and the reader's are ahead" {
   tab = misdate_a_cut()
-  tab.visit(
-    "/#{link.encode(link.Sent { name: "", history: timeline_of(start + 600, [(:grid, 60)]) })}"
-  )
+  tab.visit(link_to(timeline_of(start + 600, [(:grid, 60)])))
   expect tab.is_visible("This diary was sent to you.") and notice(tab) == []
   tab.click("Back to my diary")
   expect notice(tab) == two_hours

@@ -1,6 +1,6 @@
 // Stopping the recording from the form.
 import test_tabs { BrowserTab, css, open_tab, role, wait }
-import ./pages { come_back_after, read_pattern, status, stop_warning, totals }
+import ./pages { come_back_after, cuts, read_pattern, status, stop_warning, totals, type_entry }
 
 with test_tabs
 
@@ -13,9 +13,6 @@ fn start_with_rough_cut() -> BrowserTab {
   tab.click("Save")
   tab
 }
-
-// These are the number of cuts, and the longest.
-fn cuts(tab: BrowserTab) -> List<Text> { read_pattern(tab, ".facts dt + dd")[1..] }
 
 fn has_nothing_recorded(tab: BrowserTab) -> Bool {
   read_pattern(tab, ".empty h3") == ["Nothing is recorded for this period"]
@@ -66,12 +63,6 @@ test "once the tap has a row of its own, erasing the rough one takes just that h
   expect cuts(tab) == ["1", "3 h"]
 }
 
-fn type_entry(tab: BrowserTab, what: Str, from: Str, to: Str) {
-  tab.click(role(:radio, what))
-  tab.type("From about", from)
-  tab.type("Until about", to)
-}
-
 // Taps Light off at 8 am, opens the form at 9, and types half an hour of Generator at 7 pm.
 fn leave_form_open_all_day() -> BrowserTab {
   var tab = come_back_after(open_tab("/"), 23h)
@@ -79,7 +70,7 @@ fn leave_form_open_all_day() -> BrowserTab {
   tab = come_back_after(tab, 1h)
   tab.click("Fill in missed time")
   wait(10h)
-  type_entry(tab, "Generator", "09:30", "10:00")
+  type_entry(tab, "Generator", "09:30", until: "10:00")
   tab
 }
 

@@ -8,7 +8,7 @@ import ../rules/supply { State }
 import ../rules/timeline { Stretch }
 import ../rules/words
 import ../wall_clock { Phone }
-import ./pages { FakePhone, saved_diary, start, stop_warning }
+import ./pages { FakePhone, fill_in, saved_diary, start, stop_warning, type_entry }
 
 with test_tabs, Phone = FakePhone { time: Clock.now() }
 
@@ -85,8 +85,7 @@ test "a save stops the recording only after the form has said just what would go
   tab.click(if is_change { "Change Mon 1 Mar, 9:00 am" } else { "Fill in missed time" })
   for spell in spells { pass(tab, spell, edit now) }
 
-  tab.click(role(:radio, state.label))
-  tab.type("From about", "09:30")
+  type_entry(tab, state.label, "09:30")
   if presses_box { tab.click("It’s still like this") }
   var end = start + 2 * hour  // The form opens with this, which counts if its tick goes.
   if not tab.is_checked("It’s still like this") {
