@@ -1,6 +1,9 @@
+// The form, and what an entry does to the diary and to a tap's 12 hours. When it stops the
+// recording is in stopping.tests.
 import test_tabs { BrowserTab, css, open_tab, role, wait }
 import ./pages {
-  come_back_after, fill_in, open_with, strip, totals, warns_of_unsaved_changes, weekend,
+  come_back_after, cuts, fill_in, open_with, status, strip, totals, type_entry, wake_up,
+  warns_of_unsaved_changes, weekend,
 }
 
 with test_tabs
@@ -219,4 +222,86 @@ test "an entry is said to be saved only when there's room for it" {
   expect tab.is_visible("Saved: Generator, 1 h.") and not warns_of_unsaved_changes(tab)
   tab.reload()
   expect totals(tab) == ["1 h", "1 h", "1 h", "0 min"]
+}
+
+test "a tap lapses after its own twelve hours, and what was shown at a correction stays" {
+  var tab = wake_up()
+  fill_in(tab, "Generator", "02:00", "04:00")
+  tab = come_back_after(tab, 4h)
+  expect status(tab) == ["Light is off", "Since 4:00 am · 7 h"]
+  expect totals(tab) == ["0 min", "2 h", "10 h", "0 min"]
+  wait(1m)
+  expect status(tab)
+    == ["Has it stayed the same?", "Your last tap said “Light is off”, on Mon 1 Mar, 11:00 pm."]
+  expect totals(tab) == ["0 min", "2 h", "6 h", "4 h 1 min"]
+}
+
+test "a yes fills the time since the correction" {
+  var tab = wake_up()
+  fill_in(tab, "Generator", "02:00", "04:00")
+  tab = come_back_after(tab, 11h)
+  expect totals(tab) == ["0 min", "2 h", "6 h", "11 h"]
+  expect cuts(tab) == ["1", "8 h"]
+  tab.click("Yes, the whole time")
+  expect totals(tab) == ["0 min", "2 h", "17 h", "0 min"]
+  expect cuts(tab) == ["1", "19 h"]
+}
+
+test "tapping again after a correction starts a fresh twelve hours" {
+  var tab = wake_up()
+  fill_in(tab, "Generator", "02:00", "04:00")
+  tab.click("Light off")
+  tab = come_back_after(tab, 11h)
+  expect status(tab)[0] == "Light is off"
+  expect totals(tab) == ["0 min", "2 h", "17 h", "0 min"]
+}
+
+test "an entry that's still going starts a fresh twelve hours" {
+  var tab = wake_up()
+  tab.click("Fill in missed time")
+  type_entry(tab, "Grid", "03:00")
+  tab.click("It’s still like this")
+  tab.click("Save")
+  tab = come_back_after(tab, 11h)
+  expect status(tab)[0] == "Light is on"
+  expect totals(tab) == ["15 h", "0 min", "4 h", "0 min"]
+}
+
+// Taps Light off at 7 pm on Monday, and comes back at 8 am, when that's no longer believed.
+fn wake_up_late() -> BrowserTab {
+  tab = come_back_after(open_tab("/"), 10h)
+  tab.click("Light off")
+  come_back_after(tab, 13h)
+}
+
+test "filling in a lapsed tap's gap records that time, and none after it" {
+  var tab = wake_up_late()
+  tab.click("Fill in Mon 1 Mar, 7:00 pm")
+  tab.click(role(:radio, "No power"))
+  tab.click("Save")
+  tab = come_back_after(tab, 10h)
+  expect cuts(tab) == ["1", "13 h"]
+  expect totals(tab) == ["0 min", "0 min", "13 h", "10 h"]
+  expect status(tab)[0] == "What’s on right now?"
+}
+
+test "filling in part of a lapsed tap's time drops the question, and leaves the rest unknown" {
+  tab = wake_up_late()
+  fill_in(tab, "No power", "02:00", "04:00")
+  expect status(tab)[0] == "What’s on right now?"
+  expect totals(tab) == ["0 min", "0 min", "2 h", "4 h"]
+  expect tab.is_visible("Unknown, 12:00 am to 2:00 am")
+  tab.click("Undo")
+  expect status(tab)[0] == "Has it stayed the same?"
+}
+
+test "filling in the time before a lapsed tap leaves the question standing" {
+  tab = wake_up_late()
+  tab.click("Fill in missed time")
+  type_entry(tab, "Grid", "18:00")
+  tab.type("Day it began", "2027-03-01")
+  tab.type("Until about", "19:00")
+  tab.click("Save")
+  tab.click("Yes, the whole time")
+  expect totals(tab) == ["1 h", "0 min", "13 h", "0 min"]
 }

@@ -19,6 +19,11 @@ pub FakePhone is Phone {
   fn now(self) -> Moment { @time }
 }
 
+with Phone = FakePhone { time: Clock.now() }
+
+// Moves the clock on, in a test that has a FakePhone.
+pub fn sleep_for(time: Duration) { Phone.time += time }
+
 // These 57 hours run from midnight on Saturday morning until the test starts.
 pub const weekend: List<(State, Int)> = [
   (:grid, 6 * hour),            // Saturday, 12 am
@@ -65,6 +70,13 @@ pub fn come_back_after(tab: BrowserTab, time: Duration) -> BrowserTab {
   tab.close()
   wait(time)
   open_tab("/")
+}
+
+// Taps Light off at 11 pm on Monday, and comes back at 7 am.
+pub fn wake_up() -> BrowserTab {
+  tab = come_back_after(open_tab("/"), 14h)
+  tab.click("Light off")
+  come_back_after(tab, 8h)
 }
 
 // Opens the customer's link on another device.

@@ -4,12 +4,11 @@ import ../rules/helpers { each_minute }
 import ../rules/supply { Switch }
 import ../wall_clock { Phone }
 import ./pages {
-  FakePhone, open_with, read_pattern, saved_diary, send_from, start, status, stop_warning, totals,
+  FakePhone, open_with, read_pattern, saved_diary, send_from, sleep_for, start, status,
+  stop_warning, totals,
 }
 
 with test_tabs, Phone = FakePhone { time: Clock.now() }
-
-fn sleep_for(time: Duration) { Phone.time += time }
 
 fn stay_awake(time: Duration) {
   Phone.time += time
