@@ -7,13 +7,17 @@ import ./timeline { Stretch }
 // A date from longer ago than this is taken to be a slip.
 const longest_memory = 366 * day
 
+// The box "It's still like this". The tick that the form opens with is nobody's word, so it lasts
+// only while the entry is the running one. One that the person makes stays.
+pub type Tick = off | while_running | on
+
 pub data Draft {
   state: State?,
   from_date: time.Date?,
   from_time: time.TimeOfDay?,
   to_date: time.Date?,
   to_time: time.TimeOfDay?,
-  is_still_going: Bool = false,
+  tick: Tick = :off,
   // Whether it was a part of the day that made the day yesterday, and not the person.
   is_moved_back: Bool = false,
 }
@@ -42,10 +46,10 @@ spec fn is_typed_as(minute: Int, date: time.Date?, time_of_day: time.TimeOfDay?)
 }
 
 // Starts from a stretch. If that's a gap, the choice of what was on is left to the person.
-pub fn Draft.new(stretch: Stretch, is_still_going: Bool = false) -> Draft {
+pub fn Draft.new(stretch: Stretch, is_running: Bool = false) -> Draft {
   claim is_typed_as(stretch.from, result.from_date, result.from_time)
   claim is_typed_as(stretch.to, result.to_date, result.to_time)
-  claim result.is_still_going == is_still_going
+  claim result.tick == if is_running { Tick.while_running } else { :off }
   claim if stretch.state == :unknown { result.state is none } else { result.state == stretch.state }
 
   Draft {
@@ -54,7 +58,17 @@ pub fn Draft.new(stretch: Stretch, is_still_going: Bool = false) -> Draft {
     from_time: time_of(stretch.from),
     to_date: date_of(stretch.to),
     to_time: time_of(stretch.to),
-    is_still_going,
+    tick: if is_running { :while_running } else { :off },
+  }
+}
+
+pub fn Draft.is_ticked(self, is_running: Bool) -> Bool {
+  claim result == (@tick == :on or (@tick == :while_running and is_running))
+
+  match @tick {
+    :off => false
+    :while_running => is_running
+    :on => true
   }
 }
 
@@ -72,8 +86,8 @@ pub fn Draft.move_to(edit self, date: time.Date?) {
 // A part of today that hasn't begun yet means yesterday's.
 pub fn Draft.choose(edit self, part: PartOfDay, now: Minute) {
   // It never ticks the box, and unticks it only to give an end that has passed.
-  claim if @is_still_going != old @is_still_going {
-    not @is_still_going and any end in 0..now { is_typed_as(end, @to_date, @to_time) }
+  claim if @tick != old @tick {
+    @tick == :off and any end in 0..now { is_typed_as(end, @to_date, @to_time) }
   }
 
   // Starting from today, it never gives a time that hasn't come yet.
@@ -94,7 +108,7 @@ pub fn Draft.choose(edit self, part: PartOfDay, now: Minute) {
   end = midnight + part.to * hour
   to = Minute.of(if from <= now { min(end, now) } else { end }) else return
   @set_times(from, to)
-  @is_still_going = @is_still_going and to >= now
+  if to < now { @tick = :off }
   @is_moved_back = is_moved_back
 }
 
@@ -105,35 +119,38 @@ fn Draft.set_times(edit self, from: Minute, to: Minute) {
   (@to_date, @to_time) = (date_of(to), time_of(to))
 }
 
-pub fn Draft.entry(self, now: Minute) -> Stretch {
+// An entry that's ticked as still going ends now.
+pub fn Draft.entry(self, now: Minute, is_running: Bool = false) -> Stretch {
+  spec is_still_going = @is_ticked(is_running)
   claim if succeeds { result.to <= now and @state == result.state }
   claim if succeeds {
     result.is_rough
       and is_typed_as(result.from, @from_date, @from_time)
-      and if @is_still_going {
-        result.to == now
-      } else {
-        is_typed_as(result.to, @to_date, @to_time)
-      }
+      and if is_still_going { result.to == now } else { is_typed_as(result.to, @to_date, @to_time) }
   }
 
   // Any time in the past year is accepted.
   claim every from: Minute, to: Minute {
-    has_its_end = if @is_still_going { to == now } else { is_typed_as(to, @to_date, @to_time) }
+    has_its_end = if is_still_going { to == now } else { is_typed_as(to, @to_date, @to_time) }
     is_complete = @state is not none and is_typed_as(from, @from_date, @from_time) and has_its_end
     if is_complete and now - 366 * 1440 <= from < to <= now { succeeds }
   }
 
   from = minute_typed(@from_date, @from_time) else fail Problem.no_start
-  to = if @is_still_going { now } else { minute_typed(@to_date, @to_time) else fail Problem.no_end }
+  to = if @is_ticked(is_running) {
+    now
+  } else {
+    minute_typed(@to_date, @to_time) else fail Problem.no_end
+  }
+
   if from > now or to > now { fail Problem.in_the_future }
   if from < now - longest_memory { fail Problem.too_long_ago }
   if to <= from { fail Problem.backwards }
   Stretch { from, to, state: @state else fail Problem.no_state, is_rough: true }
 }
 
-pub fn Draft.problem(self, now: Minute) -> Problem? {
-  _ = @entry(now) catch problem { return problem }
+pub fn Draft.problem(self, now: Minute, is_running: Bool = false) -> Problem? {
+  _ = @entry(now, is_running: is_running) catch problem { return problem }
   none
 }
 

@@ -17,8 +17,14 @@ test "each mistake has its own problem" {
 }
 
 test "what's still going ends now, whatever end was typed" {
-  draft = Draft { ..last_hour(), to_date: none, is_still_going: true }
+  draft = Draft { ..last_hour(), to_date: none, tick: :on }
   expect draft.entry(noon + 7) == from_memory(noon - 60, noon + 7)
+}
+
+test "the tick that the form opens with lasts only while its entry runs" {
+  draft = Draft(from_memory(noon - 60, noon), is_running: true)
+  expect draft.entry(noon + 7, is_running: true) == from_memory(noon - 60, noon + 7)
+  expect draft.entry(noon + 7, is_running: false) == from_memory(noon - 60, noon)
 }
 
 test "a night runs into the next day, even when it's moved" {

@@ -2,11 +2,10 @@
 import widgets/dialog
 import widgets/toasts
 import ../rules/clock { Minute, hour }
-import ../rules/diary { Diary, Save, Stop }
+import ../rules/diary { Save, Stop }
 import ../rules/draft { Draft, PartOfDay }
 import ../rules/supply { State }
 import ../rules/timeline { Stretch }
-import ../rules/totals { totals_of }
 import ../rules/words
 import ../store
 import ../wall_clock
@@ -40,37 +39,42 @@ pub view Editor() {
 }
 
 view Form(original: Stretch, opened_at: Minute) {
-  var typed =
-    Draft(original, is_still_going: store.diary.is_running(original, opened_at, wall_clock.now))
-  var has_touched_box = false
+  live is_running = store.diary.is_running(original, opened_at, wall_clock.now)
+
+  var typed = Draft(original, is_running: @is_running)
   var has_tried = false
-  var was_held = false
+
+  // Whether Save was refused because the form was behind, and hadn't yet warned of a stop.
+  var needs_second_save = false
 
   live replacing = if original.state == :unknown { none } else { some(original) }
+  live is_ticked = @typed.is_ticked(@is_running)
 
-  // The tick that the form opens with is nobody's word, so it lasts only while the entry runs.
-  live is_running = store.diary.is_running(original, opened_at, wall_clock.now)
-  live is_ticked = @typed.is_still_going and (@has_touched_box or @is_running)
-  live on_screen = Draft { ..@typed, is_still_going: @is_ticked }
-  live stop = stop_on_saving(store.diary, @on_screen, @replacing, opened_at, wall_clock.now)
+  // This is what Save would ask for now. It's none while there's a problem with what's typed.
+  live pending: Save? = {
+    entry = @typed.entry(wall_clock.now, is_running: @is_running)
+    some(Save { entry, is_still_going: @is_ticked, replacing: @replacing, opened_at })
+  } catch _ {
+    none
+  }
 
-  fn set_box(is_on: Bool) {
-    @typed.is_still_going = is_on
-    @has_touched_box = true
+  live stop = if @pending is some(pending) {
+    store.diary.stop_on_entering(pending, wall_clock.now)
+  } else {
+    none
   }
 
   fn save() {
     @has_tried = true
     warned = @stop  // This is what was on the screen, before the clock is read again.
-    now = wall_clock.refresh()
-    entry = @on_screen.entry(now) catch _ { return }
-    asked = Save { entry, is_still_going: @is_ticked, replacing: @replacing, opened_at }
+    wall_clock.refresh()
+    asked = @pending else return
     store.enter_as_warned(asked, warned) catch _ {
-      @was_held = true
+      @needs_second_save = true
       return
     }
 
-    finish("Saved: {entry.state.label}, {words.length(entry.length())}.", :success)
+    finish("Saved: {asked.entry.state.label}, {words.length(asked.entry.length())}.", :success)
   }
 
   fn erase() {
@@ -85,18 +89,23 @@ view Form(original: Stretch, opened_at: Minute) {
     <StateField state={edit @typed.state}/>
     <TimeFields typed={edit @typed} has_end={not @is_ticked}/>
     <label>
-      <input type="checkbox" checked={@is_ticked} on.change={set_box(checked)}/>
+      <input
+        type="checkbox"
+        checked={@is_ticked}
+        on.change={@typed.tick = if checked { :on } else { :off }}
+      />
       "It’s still like this"
     </label>
-    if @on_screen.problem(wall_clock.now) is some(problem) {
-      if @has_tried { <p class="alert danger" role="alert">{problem.message}</p> }
-    } else {
-      <Preview typed={@on_screen} replacing={@replacing} opened_at={opened_at}/>
+    if @pending is some(pending) {
+      <Preview save={pending}/>
+    } else if @has_tried
+        and @typed.problem(wall_clock.now, is_running: @is_running) is some(problem) {
+      <p class="alert danger" role="alert">{problem.message}</p>
     }
     if @stop is some(stop) {
       <p class="alert warning" role="alert">
         <b>{warning_of(stop)}</b>
-        if @was_held { " Nothing is saved yet. Press Save again to go ahead." }
+        if @needs_second_save { " Nothing is saved yet. Press Save again to go ahead." }
       </p>
     }
     <footer>
@@ -143,32 +152,13 @@ view TimeFields(edit typed: Draft, has_end: Bool) {
   }
 }
 
-view Preview(typed: Draft, replacing: Stretch?, opened_at: Minute) {
-  entry = typed.entry(wall_clock.now) catch _ { return }
-  lost = written_over(entry, replacing, opened_at)
+view Preview(save: Save) {
+  lost = store.diary.written_over(save, wall_clock.now)
 
   <p class="alert preview" class.warning={lost > 0} role="status">
-    "That’s {words.length(entry.length())}."
+    "That’s {words.length(save.entry.length())}."
     if lost > 0 { " It writes over {words.length(lost)} of other entries." }
   </p>
-}
-
-fn written_over(entry: Stretch, replacing: Stretch?, opened_at: Minute) -> Int {
-  var others = copy store.diary
-  if replacing is some(earlier) { others.erase(earlier, opened_at, wall_clock.now) }
-  totals_of(others.history(wall_clock.now).window(entry.from, entry.to)).known()
-}
-
-fn stop_on_saving(
-  diary: Diary,
-  typed: Draft,
-  replacing: Stretch?,
-  opened_at: Minute,
-  now: Minute,
-) -> Stop? {
-  entry = typed.entry(now) catch _ { return none }
-  save = Save { entry, is_still_going: typed.is_still_going, replacing, opened_at }
-  diary.stop_on_entering(save, now)
 }
 
 fn warning_of(stop: Stop) -> Text {

@@ -104,6 +104,14 @@ pub data Save {
   opened_at: Minute,
 }
 
+// Returns how many known minutes a save would write over, apart from those of the entry that it
+// changes.
+pub fn Diary.written_over(self, save: Save, now: Minute) -> Int {
+  var others = copy self
+  if save.replacing is some(earlier) { others.erase(earlier, save.opened_at, now) }
+  totals_of(others.history(now).window(save.entry.from, save.entry.to)).known()
+}
+
 // A save that stops the recording, and how many known minutes after its entry become unknown.
 pub data Stop { lost: Int }
 
