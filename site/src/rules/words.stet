@@ -27,7 +27,10 @@ fn half_of_day(hours: Int) -> Str {
   if hours % 24 < 12 { "am" } else { "pm" }
 }
 
-pub fn weekday(minute: Minute) -> Text { weekdays[date_of(minute).weekday() - 1].first_bytes(3) }
+// Monday is 0.
+pub fn short_weekday(number: Int) -> Text { weekdays[number].first_bytes(3) }
+
+pub fn weekday(minute: Minute) -> Text { short_weekday(date_of(minute).weekday() - 1) }
 
 pub fn day_and_month(minute: Minute) -> Text {
   on = date_of(minute)

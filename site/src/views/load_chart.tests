@@ -1,11 +1,9 @@
 import test_tabs { BrowserTab, css, open_tab }
 import ../rules/appliance { Appliance }
 import ../rules/helpers { house, listing }
-import ./pages { appliance_rows, open_battery, use_setup, weekend }
+import ./pages { appliance_rows, box, open_battery, use_setup, weekend }
 
 with test_tabs
-
-fn box(weekday: Int, hour: Int) -> Text { "[data-day='{weekday}'] [data-hour='{hour}']" }
 
 fn height(tab: BrowserTab, weekday: Int, hour: Int) -> Text {
   style = tab.attribute(css("{box(weekday, hour)} i"), "style") else ""

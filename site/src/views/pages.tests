@@ -142,6 +142,9 @@ pub fn savings(tab: BrowserTab) -> List<Text> { tab.texts(css(".saved b")) }
 
 pub fn appliance_rows(tab: BrowserTab) -> List<Text> { tab.texts(css(".appliances li")) }
 
+// This selects one hour of an HoursChart.
+pub fn box(row: Int, at: Int) -> Text { "[data-row='{row}'] [data-hour='{at}']" }
+
 // Reads a bar back, as the class and the size of each piece in it, such as "grid 25%".
 pub fn pieces(tab: BrowserTab, bar: Str) -> List<Text> {
   List.filled_by(tab.count(css("{bar} > *")), index => {

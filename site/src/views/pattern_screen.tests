@@ -1,9 +1,7 @@
 import test_tabs { css }
-import ./pages { open_with, pieces, weekend }
+import ./pages { box, open_with, pieces, weekend }
 
 with test_tabs
-
-fn box(row: Int, hour: Int) -> Text { "[data-row='{row}'] [data-hour='{hour}']" }
 
 test "each box is divided as its hour was" {
   tab = open_with(weekend)

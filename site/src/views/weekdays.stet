@@ -25,7 +25,7 @@ pub view Weekdays(pattern: Pattern) {
           <Length minutes={row.minutes.of(supply)}/>
         } else {
           <span class="wide-only">{words.weekdays[row.weekday]}</span>
-          <span class="narrow-only">{words.weekdays[row.weekday].first_bytes(3)}</span>
+          <span class="narrow-only">{words.short_weekday(row.weekday)}</span>
         }
       }
     </data_table.Table>
