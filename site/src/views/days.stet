@@ -1,10 +1,10 @@
 // The diary drawn as a strip for each day.
 import icons { Icon }
+import ../rules/clock { day }
 import ../rules/timeline { Stretch, Timeline }
-import ../rules/words
 import ./editor
 import ./legend { Legend }
-import ./week { Week, percent_of_day }
+import ./week { Week, describe, percent_of_day }
 
 pub view Days(history: Timeline, can_edit: Bool) {
   // A gap is filled in a day at a time, but an entry that crosses midnight is changed whole.
@@ -16,16 +16,18 @@ pub view Days(history: Timeline, can_edit: Bool) {
 
   <section class="card stack days">
     <Week title="Day by day" history={history}>
-      view strip(part) {
+      // Time before the diary is drawn as unknown, so that it can be filled in.
+      view strip(midnight) {
         <div class="strip">
-          for piece in part.stretches key piece.from {
+          for piece in history.window(midnight, midnight + day).stretches key piece.from {
+            label = describe(piece.state.label, piece.from, piece.to)
             <button
               class="is-{piece.state.name}"
               style.width="{percent_of_day(piece.length())}%"
               tabindex="-1"
               disabled={not can_edit}
-              aria-label={describe(piece)}
-              data-tip={describe(piece)}
+              aria-label={label}
+              data-tip={label}
               on.click={open(piece)}
             ></button>
           }
@@ -42,8 +44,4 @@ pub view Days(history: Timeline, can_edit: Bool) {
       </div>
     }
   </section>
-}
-
-fn describe(piece: Stretch) -> Text {
-  "{piece.state.label}, {words.clock_time(piece.from)} to {words.clock_time(piece.to)}"
 }

@@ -4,6 +4,7 @@ import ../rules/clock { hour, start_of_day, week }
 import ../rules/helpers { each_minute, timeline_of }
 import ../rules/supply { State }
 import ../rules/timeline { Stretch }
+import ../rules/words
 import ./pages { link_to, open_battery, open_with, start, strip }
 
 with test_tabs

@@ -1,12 +1,12 @@
 // Seven days of a history, one above the other, with buttons to go back through the weeks.
 import icons { Icon }
 import ../rules/clock { Minute, day, start_of_day, week }
-import ../rules/timeline { Stretch, Timeline }
+import ../rules/timeline { Timeline }
 import ../rules/words
 import ./legend { HourAxis }
 
-// `strip` draws one day, given that day from midnight. Time before the history comes as unknown.
-pub view Week(title: Str, history: Timeline, strip: view(Timeline)) {
+// `strip` draws one day, given the midnight that begins it. That may be before the history.
+pub view Week(title: Str, history: Timeline, strip: view(Minute)) {
   var weeks_back = 0
 
   live newest_day = start_of_day(max(history.from, history.to - 1))
@@ -47,7 +47,7 @@ pub view Week(title: Str, history: Timeline, strip: view(Timeline)) {
           <b>{words.weekday(midnight)}</b>
           <small>{words.day_and_month(midnight)}</small>
         </span>
-        <div>strip(history.window(midnight, midnight + day))</div>
+        <div>strip(midnight)</div>
       </div>
     }
   </div>
@@ -55,3 +55,8 @@ pub view Week(title: Str, history: Timeline, strip: view(Timeline)) {
 
 // How far across its day's strip a length of time reaches.
 pub fn percent_of_day(minutes: Int) -> F64 { F64(minutes) * 100.0 / F64(day) }
+
+// Names a piece of a strip, for its tooltip and for a screen reader.
+pub fn describe(what: Str, from: Minute, to: Minute) -> Text {
+  "{what}, {words.clock_time(from)} to {words.clock_time(to)}"
+}
