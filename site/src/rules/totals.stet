@@ -3,6 +3,8 @@ import ./clock { Minute, day, hour }
 import ./supply { State, Supply }
 import ./timeline { Stretch, Timeline, minutes_of, roughness_of }
 
+const month = 30 * day
+
 // How many minutes there were of each supply.
 pub data Totals { grid: Int = 0, generator: Int = 0, no_power: Int = 0, unknown: Int = 0 }
 
@@ -91,7 +93,20 @@ pub fn Totals.saved_per_month(self, saved: Size) -> Int? {
   }
 
   if @known() < day { return none }
-  (saved * 30 * day + @all() / 2) / @all()
+  (saved * month + @all() / 2) / @all()
+}
+
+// Returns the minutes that would be saved in 30 days of known time, as if the unknown time was like
+// the rest. It too is none until there's a whole day to go by.
+pub fn Totals.saved_per_known_month(self, saved: Size) -> Int? {
+  spec known = @grid + @generator + @no_power
+  claim (result is none) == (known < 24 * 60)
+  claim if result is some(monthly) {
+    -known <= 2 * (monthly * known - saved * 30 * 24 * 60) <= known
+  }
+
+  if @known() < day { return none }
+  (saved * month + @known() / 2) / @known()
 }
 
 // However much of a period is paused, the same saving gives the same month.

@@ -115,7 +115,7 @@ view Outcome(replay: Replay, counted: Totals) {
 // The diary can't tell what happened in unknown time, so there are two sums.
 view MonthlySaving(saved: Size, counted: Totals) {
   spread = counted.saved_per_month(saved) else return
-  scaled_up = counted.per_day(30 * saved) else return
+  scaled_up = counted.saved_per_known_month(saved) else return
   (sum, scaled_up_sum) = (settings.setup.fuel_cost(spread), settings.setup.fuel_cost(scaled_up))
 
   <dd>"About {words.naira(sum)} a month"</dd>
