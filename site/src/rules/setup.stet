@@ -60,6 +60,20 @@ pub fn Setup.put(edit self, id: Str, appliance: Appliance) -> Bool {
   true
 }
 
+// Like `put`, for a form that has no tick. The line keeps its own, and a new line is ticked.
+pub fn Setup.put_keeping_tick(edit self, id: Str, typed: Appliance) -> Bool {
+  is_ticked = @appliances.get(id)?.is_ticked else true
+  @put(id, Appliance { ..typed, is_ticked })
+}
+
+// Another tab may have removed the appliance, and then there's nothing to tick.
+pub fn Setup.tick(edit self, id: Str, is_ticked: Bool) {
+  if edit @appliances.get(id) is some(appliance) { appliance.is_ticked = is_ticked }
+}
+
+// The rest of the list keeps its order.
+pub fn Setup.remove(edit self, id: Str) { @appliances.retain((other, _) => other != id) }
+
 pub fn Setup.is_full(self) -> Bool { @appliances.size == most_appliances }
 
 pub fn Setup.is_too_much(self, load: Size) -> Bool { @inverter is some(most) and load > most }

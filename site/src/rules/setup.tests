@@ -9,6 +9,22 @@ test "a full list refuses another appliance, but one that's on it can be changed
   expect setup.put("3", house[1]) and setup.appliances.values()[3] == house[1]
 }
 
+test "a line keeps its tick when it's changed, and a new one is ticked" {
+  var setup = listing(house)
+  setup.tick("1", false)
+  expect setup.put_keeping_tick("1", house[2])
+  expect setup.put_keeping_tick("new", Appliance { ..house[1], is_ticked: false })
+  expect setup.appliances.values()
+    == [house[0], Appliance { ..house[2], is_ticked: false }, house[2], house[1]]
+}
+
+test "removing an appliance keeps the others in order, and it can't be ticked back" {
+  var setup = listing(house)
+  setup.remove("0")
+  setup.tick("0", true)
+  expect setup.appliances.values() == [house[1], house[2]]
+}
+
 test "settings from before there were appliances open as one steady load" {
   saved = `{"load":604,"charger":50,"chemistry":"lead_acid","fuel_cost_an_hour":600,"charges_from_generator":true,"runs_in_every_cut":false,"other_size":null}`
   setup = json.try_decode<Setup>(saved) else panic("old settings should open")

@@ -22,20 +22,13 @@ view Form(id: Text, original: Appliance?, on.close) {
 
   fn save_change(change: Edit<Appliance>) { save(form_state.typed(change)) }
 
-  // The form has no tick, so the list's own stays. Another tab may have filled the list meanwhile.
+  // Another tab may have filled the list since the form was opened.
   fn save(typed: Appliance) {
-    own_id = id
-    settings.change(it => {
-      is_ticked = it.appliances.get(own_id)?.is_ticked else true
-      _ = it.put(own_id, Appliance { ..typed, is_ticked })
-    })
-
-    if settings.setup.appliances.has(id) { on.close() } else { @has_no_room = true }
+    if settings.put_appliance(id, typed) { on.close() } else { @has_no_room = true }
   }
 
   fn remove() {
-    own_id = id
-    settings.change(it => it.appliances.retain((other, _) => other != own_id))
+    settings.remove_appliance(id)
     on.close()
   }
 

@@ -19,16 +19,8 @@ const common: List<Appliance> = [
   Appliance { name: "Pump", watts: 750, from: 6, until: 7 },
 ]
 
-fn add(appliance: Appliance) {
-  id = page.uuid()
-  settings.change(it => _ = it.put(id, appliance))
-}
-
-fn tick(id: Str, is_ticked: Bool) {
-  settings.change(it => if edit it.appliances.get(id) is some(appliance) {
-    appliance.is_ticked = is_ticked
-  })
-}
+// This is refused only if another tab has filled the list, and then the tally already says so.
+fn add(appliance: Appliance) { _ = settings.put_appliance(page.uuid(), appliance) }
 
 // The buttons are above the list, so that they don't move from under a finger as it grows.
 pub view Appliances() {
@@ -71,7 +63,7 @@ pub view Appliances() {
             type="checkbox"
             aria-label={appliance.name}
             checked={appliance.is_ticked}
-            on.change={tick(id, checked)}
+            on.change={settings.tick_appliance(id, checked)}
           />
           <span>
             <b>{appliance.name}</b>" {power(appliance)} "<small>{times(appliance)}</small>
