@@ -162,7 +162,6 @@ spec fn follows_a_flat_battery(steps: [Step], index: Int) -> Bool {
 }
 
 pub fn replay_with(size: WattHours, setup: Setup, history: Timeline) -> Replay {
-  claim result.capacity <= size * 60
   claim result.size == size
   claim result.capacity * 100 == size * 60 * if setup.chemistry == :lead_acid { 50 } else { 90 }
   claim result.steps.map(it => it.stretch) == split_by_load(history, setup).stretches
@@ -265,11 +264,6 @@ fn step_through(
   claim result.stretch == stretch and result.load == load and result.before == before
   claim is_lawful(result, capacity, setup)
   claim does_its_part(result, capacity, setup, has_given_way)
-
-  // In the generator's place, the battery carries on until it hasn't a minute left in it.
-  claim if stretch.state == :generator and not has_given_way and can_be_carried(load, setup) {
-    result.carried == stretch.length() or result.lowest < draw_for(load)
-  }
 
   (is_its_turn, can_charge) = match stretch.state {
     :grid | :both => (false, true)

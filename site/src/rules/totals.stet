@@ -59,7 +59,7 @@ pub fn minutes_in(timeline: Timeline, state: State) -> Int {
 pub fn rough_minutes(timeline: Timeline) -> Int {
   claim result == timeline.roughness().count(is_rough => is_rough)
 
-  proof lengths_count_minutes(timeline.stretches, :unknown)
+  proof lengths_count_rough_minutes(timeline.stretches)
 
   timeline.stretches.filter(it => it.is_rough).sum(it => Int(it.length()))
 }
@@ -67,12 +67,17 @@ pub fn rough_minutes(timeline: Timeline) -> Int {
 proof fn lengths_count_minutes(stretches: [Stretch], state: State) {
   claim stretches.filter(it => it.state == state).sum(it => Int(it.length()))
     == minutes_of(stretches).count(it => it == state)
-  claim stretches.filter(it => it.is_rough).sum(it => Int(it.length()))
-    == roughness_of(stretches).count(is_rough => is_rough)
 
   if stretches.size > 0 {
     lengths_count_minutes(stretches[..stretches.size - 1], state)
   }
+}
+
+proof fn lengths_count_rough_minutes(stretches: [Stretch]) {
+  claim stretches.filter(it => it.is_rough).sum(it => Int(it.length()))
+    == roughness_of(stretches).count(is_rough => is_rough)
+
+  if stretches.size > 0 { lengths_count_rough_minutes(stretches[..stretches.size - 1]) }
 }
 
 // Scales an amount to 24 hours of known time, so that gaps in the diary don't water it down. It's
