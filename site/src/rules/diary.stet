@@ -1,5 +1,5 @@
 // A customer's diary: what's been settled, and the latest tap, which is still running. This file
-// reads it, and has the two changes that the others are made of: a tap, and filling in some time.
+// reads it, and has the two changes that most others are made of: a tap, and filling in some time.
 import json { Json }
 import ./clock { Minute, end_of_time, hour }
 import ./supply { State }
